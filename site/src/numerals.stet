@@ -1,0 +1,21 @@
+// How numbers are written. All of it starts from whole eighths, so no digit is ever dropped.
+import ./format { Eighths, Tiny }
+
+// An eighth is 0.125, so three places are always enough. Only trailing zeros are left off.
+pub fn decimal(point: Eighths) -> Text { "{point / 8}{decimal_places(point % 8)}" }
+
+table decimal_places(eighths: Int) -> Str {
+  1    => ".125"
+  2    => ".25"
+  3    => ".375"
+  4    => ".5"
+  5    => ".625"
+  6    => ".75"
+  7    => ".875"
+  else => ""
+}
+
+// A value's six bits, with a space between the exponent and the fraction.
+pub fn bits(tiny: Tiny) -> Text {
+  "{tiny.exponent().to_radix(2, width: 3)} {tiny.fraction().to_radix(2, width: 3)}"
+}
