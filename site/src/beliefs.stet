@@ -1,0 +1,14 @@
+// The ways that someone might think a sum is worked out.
+import json { Json }
+
+// The mistakes that the drill can recognize, in the order that it first tries them.
+pub table Belief | title: Str {
+  ties_up        | "Breaking ties upward"
+  chopping       | "Chopping"
+  round_at_end   | "Rounding only at the end"
+  even_spacing   | "Assuming even spacing"
+}
+
+pub Belief is Json
+
+pub type Method = right | mistaken(Belief)

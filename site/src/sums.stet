@@ -1,0 +1,106 @@
+// Sums of two or three values, and how each method works them out.
+import json { Json }
+import ./beliefs { Method }
+import ./format { Eighths, Tiny }
+import ./numerals { decimal }
+import ./rounding
+
+pub table Operator | symbol: Str {
+  plus             | "+"
+  minus            | "−"
+}
+
+pub data Step { operator: Operator, operand: Tiny }
+
+// The steps are taken from left to right.
+pub data Sum { start: Tiny, first: Step, second: Step? = none }
+
+pub Operator is Json
+pub Step is Json
+pub Sum is Json
+
+// One step as a method took it: from a running total to the exact result, and on to what was kept.
+pub data Hop { from: Eighths, step: Step, exact: Eighths, kept: Eighths }
+
+// A sum as a method worked it out.
+pub data Working { first: Hop, second: Hop? }
+
+pub fn Working.hops(self) -> List<Hop> {
+  if @second is some(second) { [@first, second] } else { [@first] }
+}
+
+pub fn Working.result(self) -> Eighths { @second?.kept else @first.kept }
+
+// What the step adds, in eighths.
+pub fn Step.change(self) -> Int {
+  match @operator {
+    :plus => @operand.eighths()
+    :minus => -@operand.eighths()
+  }
+}
+
+pub fn Step.text(self) -> Text { "{@operator.symbol} {decimal(@operand.eighths())}" }
+
+pub fn Sum.text(self) -> Text {
+  opening = "{decimal(@start.eighths())} {@first.text()}"
+  if @second is some(second) { "({opening}) {second.text()}" } else { opening }
+}
+
+// The total in eighths, with no rounding at all.
+pub fn Sum.true_total(self) -> Int {
+  @start.eighths() + @first.change() + (@second?.change() else 0)
+}
+
+// The same sum with its steps in the other order.
+pub fn Sum.reordered(self) -> Sum {
+  claim result.true_total() == @true_total()
+
+  second = @second else return self
+  Sum { start: @start, first: second, second: @first }
+}
+
+pub fn Sum.largest_term(self) -> Eighths {
+  max(max(@start.eighths(), @first.operand.eighths()), @second?.operand.eighths() else 0)
+}
+
+// Returns none if a step leaves the line, by going below zero or past the largest value.
+pub fn Sum.work(self, method: Method) -> Working? {
+  first = try @hop(@start.eighths(), @first, method, is_last: @second is none)
+  step = @second else return Working { first, second: none }
+  Working { first, second: try @hop(first.kept, step, method, is_last: true) }
+}
+
+fn Sum.hop(self, from: Eighths, step: Step, method: Method, is_last: Bool) -> Hop? {
+  exact = try Eighths.of(from + step.change())
+  kept = match method {
+    :right => rounding.nearest(exact).eighths()
+    :mistaken(:ties_up) => rounding.half_up(exact).eighths()
+    :mistaken(:chopping) => format.below(exact).eighths()
+    :mistaken(:round_at_end) => if is_last { rounding.nearest(exact).eighths() } else { exact }
+    :mistaken(:even_spacing) => rounding.evenly_spaced(exact, @largest_term())
+  }
+
+  Hop { from, step, exact, kept }
+}
+
+// The brief's rule. The right method works out each step exactly, from what the step before it
+// kept, and rounds that at once. It only gives up on a sum that leaves the line.
+pub proof fn rounds_after_each_operation(sum: Sum) {
+  spec opening = sum.start.eighths() + sum.first.change()
+  claim if not (0 <= opening <= format.largest) {
+    sum.work(:right) is none
+  } else {
+    spec kept = rounding.nearest(opening).eighths()
+    spec closing = kept + (sum.second?.change() else 0)
+    if 0 <= closing <= format.largest {
+      sum.work(:right)?.result() == some(rounding.nearest(closing).eighths())
+    } else {
+      sum.work(:right) is none
+    }
+  }
+}
+
+// However the working goes, the right answer is on the line for someone to click.
+pub proof fn right_result_is_a_value(sum: Sum) {
+  claim if sum.work(:right) is some(working) { format.is_value(working.result()) }
+}

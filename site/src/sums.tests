@@ -1,0 +1,34 @@
+import ./beliefs { Belief }
+import ./helpers { sum }
+
+// The right result, and then those of ties up, chopping, rounding at the end and even spacing.
+fn results(text: Str) -> Text {
+  methods: List<Method> = [Method.right] + Belief.all.map(belief => Method.mistaken(belief))
+  methods.map(method => sum(text).work(method).map(it => decimal(it.result())) else "off").join(" ")
+}
+
+test "each method gives the answer that was worked out by hand" {
+  expect results("9 + 8") == "16 18 16 16 17"
+  expect results("16 + 1.5") == "18 18 16 18 18"
+  expect results("16 − 1") == "15 15 15 15 16"
+  expect results("(16 + 1) + 1") == "16 20 16 18 16"
+  expect results("(0.125 + 32) − 32") == "0 0 0 0.125 0"
+  expect results("(1.5 + 1.25) + 8") == "11 11 10 11 11"
+}
+
+test "a sum that leaves the line has no result, even if it would come back" {
+  expect results("120 + 0.125") == "off off off off off"
+  expect results("(1 − 2) + 4") == "off off off off off"
+  expect results("(16 + 1) − 18") == "off 0 off off off"
+}
+
+test "a sum is written with its grouping, and reordering moves each operator with its operand" {
+  expect sum("9 + 0.375").text() == "9 + 0.375"
+  expect sum("(16 + 1) − 3").reordered().text() == "(16 − 3) + 1"
+}
+
+test "each hop starts from what the one before it kept" {
+  working = sum("(16 + 3) − 0.5").work(:right) else panic("it's on the line")
+  hops = working.hops().map(hop => "{decimal(hop.from)} {decimal(hop.exact)} {decimal(hop.kept)}")
+  expect hops == ["16 19 20", "20 19.5 20"]
+}
