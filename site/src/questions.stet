@@ -1,0 +1,123 @@
+// Questions, their answers, and what an answer says about the person who gave it.
+import json { Json }
+import ./beliefs { Belief, Method }
+import ./format { Eighths }
+import ./numerals
+import ./sums { Sum }
+
+// `result` asks what a sum comes to. `order` asks whether the sum or its reordering ends closer to
+// the true total.
+pub type Kind = result | order
+
+pub data Question { kind: Kind, sum: Sum }
+
+pub table Closer | label: Str {
+  as_written     | "Order A"
+  reordered      | "Order B"
+  neither        | "Neither"
+}
+
+pub type Answer = number(Eighths) | choice(Closer)
+
+pub Kind is Json
+pub Question is Json
+pub Closer is Json
+pub Answer is Json
+
+pub fn Answer.text(self) -> Text {
+  match self {
+    :number(point) => numerals.decimal(point)
+    :choice(closer) => closer.label
+  }
+}
+
+// Whether the page lets someone give this answer. Only values can be clicked.
+pub fn Answer.can_be_given(self) -> Bool {
+  match self {
+    :number(point) => format.is_value(point)
+    :choice(_) => true
+  }
+}
+
+// What someone who follows this method would answer, or none if their working leaves the line.
+pub fn Question.answer_by(self, method: Method) -> Answer? {
+  claim never panics
+  claim if method == :right and result is some(answer) { answer.can_be_given() }
+
+  written = (try @sum.work(method)).result()
+  if @kind == :result { return :number(written) }
+  reordered = (try @sum.reordered().work(method)).result()
+  :choice(closer(written - @sum.true_total(), reordered - @sum.true_total()))
+}
+
+fn closer(written_error: Int, reordered_error: Int) -> Closer {
+  claim (result == :as_written) == (written_error.abs() < reordered_error.abs())
+  claim (result == :reordered) == (reordered_error.abs() < written_error.abs())
+
+  if written_error.abs() == reordered_error.abs() { return :neither }
+  if written_error.abs() < reordered_error.abs() { :as_written } else { :reordered }
+}
+
+// Whether the question tells this belief from the right method and from every other belief, by an
+// answer that can be given.
+pub fn Question.exposes(self, belief: Belief) -> Bool {
+  right = @answer_by(:right) else return false
+  wrong = @answer_by(:mistaken(belief)) else return false
+  wrong != right and wrong.can_be_given() and Belief.all.all(other => @singles_out(other))
+}
+
+// Whether the belief has an answer, which is either right or a mistake that no other belief makes.
+fn Question.singles_out(self, belief: Belief) -> Bool {
+  answer = @answer_by(:mistaken(belief))
+  if answer is none { return false }
+  answer == @answer_by(:right)
+    or Belief.all.all(other => other == belief or @answer_by(:mistaken(other)) != answer)
+}
+
+// A question that's aimed at one belief. The drill asks nothing else, and one that doesn't expose
+// its target can't be made, or loaded from storage.
+pub type Example { pub readonly question: Question, pub readonly target: Belief }
+  claim @question.exposes(@target)
+
+pub Example is Json
+
+pub fn Example.of(question: Question, target: Belief) -> Example? {
+  if question.exposes(target) { Example { question, target } } else { none }
+}
+
+pub fn Example.answer_by(self, method: Method) -> Answer {
+  claim @question.answer_by(method) == some(result)
+  claim never panics
+
+  @question.answer_by(method) else panic("every method can answer an example")
+}
+
+pub type Diagnosis = right | follows(Belief) | unexplained
+
+pub fn Example.diagnose(self, answer: Answer) -> Diagnosis {
+  claim (result == :right) == (answer == @answer_by(:right))
+
+  // Nobody is said to hold a belief that wouldn't have given their answer.
+  claim if result is :follows(belief) { answer == @answer_by(:mistaken(belief)) }
+
+  // Whoever goes wrong by following a belief is told of that one, and never of another.
+  claim every belief: Belief {
+    if answer == @answer_by(:mistaken(belief)) { result == :right or result == :follows(belief) }
+  }
+
+  if answer == @answer_by(:right) { return :right }
+  for belief in Belief.all {
+    if answer == @answer_by(:mistaken(belief)) { return :follows(belief) }
+  }
+
+  :unexplained
+}
+
+// The brief's rule: an example always gives different results under the right and mistaken methods.
+pub proof fn examples_are_diagnostic(example: Example) {
+  spec right = example.answer_by(:right)
+  spec wrong = example.answer_by(:mistaken(example.target))
+  claim right != wrong
+  claim right.can_be_given() and wrong.can_be_given()
+  claim example.diagnose(wrong) == :follows(example.target)
+}

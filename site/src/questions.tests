@@ -1,0 +1,42 @@
+import ./helpers { point, sum }
+
+fn result_of(text: Str) -> Question { Question { kind: :result, sum: sum(text) } }
+fn order_of(text: Str) -> Question { Question { kind: :order, sum: sum(text) } }
+
+test "the better order is the one that ends closer to the true total" {
+  expect order_of("(1 + 1) + 16").answer_by(:right) == some(:choice(:as_written))
+  expect order_of("(16 + 0.5) − 16").answer_by(:right) == some(:choice(:reordered))
+  expect order_of("(16 + 0.5) − 16").answer_by(:mistaken(:round_at_end)) == some(:choice(:neither))
+  expect order_of("(1 + 2) + 3").answer_by(:right) == some(:choice(:neither))
+}
+
+test "an order question has no answer if either order leaves the line" {
+  expect order_of("(1 + 4) − 2").answer_by(:right) is none
+}
+
+test "a question only exposes a belief that gets it wrong" {
+  expect Belief.all.filter(belief => result_of("9 + 8").exposes(belief)) == [:ties_up]
+  expect Belief.all.filter(belief => result_of("16 − 1").exposes(belief)) == [:even_spacing]
+  expect not Belief.all.any(belief => result_of("2 + 3").exposes(belief))
+}
+
+test "a question is no use if two beliefs share a wrong answer" {
+  // The right answer is 18. Ties up and rounding at the end both give 20.
+  question = result_of("(16 + 1) + 2")
+  expect question.answer_by(:mistaken(:ties_up)) == some(:number(point("20")))
+  expect not question.exposes(:ties_up) and not question.exposes(:round_at_end)
+}
+
+test "an answer is put down to the belief that gives it, even if that wasn't the target" {
+  example = Example.of(result_of("(16 + 1) + 1"), :round_at_end) else panic("it's an example")
+  expect example.diagnose(:number(point("16"))) == :right
+  expect example.diagnose(:number(point("18"))) == :follows(:round_at_end)
+  expect example.diagnose(:number(point("20"))) == :follows(:ties_up)
+  expect example.diagnose(:number(point("15"))) == :unexplained
+}
+
+test "a saved example that doesn't expose its target isn't loaded" {
+  saved = json.encode(Example.of(result_of("9 + 8"), :ties_up) else panic("it's an example"))
+  expect json.try_decode<Example>(saved) is not none
+  expect json.try_decode<Example>(saved.replace("ties_up", "chopping")) is none
+}
