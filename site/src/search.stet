@@ -1,0 +1,104 @@
+// Finds a small example that exposes a belief. A sum's size is the number of digits that it's
+// written with, so 9 + 8 has size 2 and (16 + 1) − 0.5 has size 5.
+import random
+import ./beliefs { Belief }
+import ./format { Tiny }
+import ./numerals
+import ./questions { Example, Kind, Question }
+import ./rounding
+import ./sums { Operator, Step, Sum }
+
+// No value has more digits than 0.125 does.
+const most_digits_in_a_term = 4
+
+pub table Form | kind: Kind | terms: Int {
+  one_step     | :result    | 2
+  two_steps    | :result    | 3
+  two_orders   | :order     | 3
+}
+
+pub data Request { belief: Belief, form: Form, least_digits: Int }
+
+// Returns one of the smallest examples that fit the request and aren't among those to avoid. The
+// seed chooses between examples of the same size.
+pub fn find(request: Request, avoid: [Question], seed: Int) -> Example? {
+  claim if result is some(example) { example.target == request.belief }
+
+  terms = Terms.shuffled(seed)
+  for digits in request.least_digits..=request.form.terms * most_digits_in_a_term {
+    found = terms.first_sum(request.form.terms, digits, sum => fits(request, sum, avoid))
+    if found is some(sum) {
+      return Example.of(Question { kind: request.form.kind, sum }, request.belief)
+    }
+  }
+
+  none
+}
+
+fn fits(request: Request, sum: Sum, avoid: [Question]) -> Bool {
+  question = Question { kind: request.form.kind, sum }
+  question.exposes(request.belief)
+    and is_clear(question, request.belief)
+    and not avoid.has(question)
+}
+
+// Leaves out examples that are correct, but would teach badly.
+fn is_clear(question: Question, belief: Belief) -> Bool {
+  written = question.sum.work(:right) else return false
+  var hops = written.hops()
+  match question.kind {
+    // Otherwise 9 + 8 could come straight back as 8 + 9.
+    :result => if question.sum.first.change() > question.sum.start.eighths() { return false }
+    :order => {
+      reordered = question.sum.reordered().work(:right) else return false
+      hops.append(reordered.hops())
+
+      // Two different results that miss by the same amount make a trick question.
+      is_draw = question.answer_by(:right) == some(:choice(:neither))
+      if is_draw and written.result() != reordered.result() { return false }
+    }
+  }
+
+  // Going down at a tie may only mean that someone mistook which neighbor is even.
+  belief != :chopping or hops.all(hop => rounding.position(hop.exact) != :halfway)
+}
+
+fn digit_count(tiny: Tiny) -> Int {
+  numerals.decimal(tiny.eighths()).bytes.count(byte => byte.is_digit())
+}
+
+// What sums are built from, each with its number of digits. Zero is left out, as too dull.
+data Terms { starts: List<(Tiny, Int)>, steps: List<(Step, Int)> }
+
+fn Terms.shuffled(seed: Int) -> Terms {
+  var starts = Tiny.all()[1..].map(tiny => (tiny, digit_count(tiny)))
+  var steps = List<(Step, Int)>()
+  for (operand, digits) in starts {
+    for operator in Operator.all { steps.push((Step { operator, operand }, digits)) }
+  }
+
+  var rng = random.new(seed)
+  rng.shuffle(edit starts)
+  rng.shuffle(edit steps)
+  Terms { starts, steps }
+}
+
+// Tries each sum that has this many terms and exactly this many digits.
+fn Terms.first_sum(self, terms: Int, digits: Int, is_wanted: fn(Sum) -> Bool) -> Sum? {
+  for (start, start_digits) in @starts {
+    for (first, first_digits) in @steps {
+      digits_left = digits - start_digits - first_digits
+      if terms == 2 and digits_left == 0 and is_wanted(Sum { start, first }) {
+        return Sum { start, first }
+      }
+
+      if terms == 2 or digits_left <= 0 { continue }
+      for (second, second_digits) in @steps {
+        sum = Sum { start, first, second }
+        if second_digits == digits_left and is_wanted(sum) { return sum }
+      }
+    }
+  }
+
+  none
+}
