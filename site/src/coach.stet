@@ -1,0 +1,110 @@
+// Weighs the answers so far, and decides what to ask next.
+import json { Json }
+import ./beliefs { Belief }
+import ./questions { Answer, Diagnosis, Example }
+import ./search { Form, Request }
+
+// A belief is ruled out by this many right answers in a row, to examples that were aimed at it.
+pub const streak_to_clear = 3
+
+pub data Attempt { example: Example, answer: Answer }
+pub Attempt is Json
+
+pub fn Attempt.diagnosis(self) -> Diagnosis { @example.diagnose(@answer) }
+
+// What one answer says about one belief. `missed` is a wrong answer that has some other cause.
+pub type Mark = passed | matched | missed
+
+// Returns none if the attempt has no bearing on the belief.
+pub fn Attempt.mark_for(self, belief: Belief) -> Mark? {
+  claim (result == some(:matched)) == (@diagnosis() == :follows(belief))
+  claim (result == some(:passed)) == (@diagnosis() == :right and @example.target == belief)
+
+  diagnosis = @diagnosis()
+  if diagnosis == :follows(belief) { return :matched }
+  if @example.target != belief { return none }
+  if diagnosis == :right { :passed } else { :missed }
+}
+
+pub table Status | label: Str {
+  untested       | "Not tried yet"
+  testing        | "Checking"
+  suspected      | "Suspected"
+  confirmed      | "Looks like a habit"
+  cleared        | "Ruled out"
+}
+
+// The evidence about one belief. `matches` counts those since it was last ruled out, and `latest`
+// is the number of the last question that gave a mark.
+pub type Standing {
+  pub readonly belief: Belief,
+  pub readonly marks: List<Mark> = [],
+  pub readonly streak: Int = 0,
+  pub readonly matches: Int = 0,
+  latest: Int = 0,
+}
+  claim 0 <= @streak <= @marks.size and @matches >= 0
+  claim every back in 1..=@streak { @marks[@marks.size - back] == :passed }
+  claim @matches == 0 or @streak < streak_to_clear
+
+fn Standing.record(edit self, mark: Mark, question_number: Int) {
+  claim @belief == old @belief
+  claim if mark == :matched { @is_suspect() }
+  claim if old @is_suspect() { @is_suspect() or @is_cleared() }
+
+  @marks.push(mark)
+  @latest = question_number
+  @streak = if mark == :passed { @streak + 1 } else { 0 }
+  if mark == :matched { @matches += 1 }
+  if @streak >= streak_to_clear { @matches = 0 }
+}
+
+pub fn Standing.is_suspect(self) -> Bool { @matches > 0 }
+pub fn Standing.is_cleared(self) -> Bool { @streak >= streak_to_clear }
+
+pub fn Standing.status(self) -> Status {
+  if @is_cleared() { return :cleared }
+  if @matches >= 2 { return :confirmed }
+  if @matches == 1 { return :suspected }
+  if @marks.is_empty() { :untested } else { :testing }
+}
+
+pub fn standing(belief: Belief, attempts: [Attempt]) -> Standing {
+  var evidence = Standing { belief }
+  for index, attempt in attempts {
+    if attempt.mark_for(belief) is some(mark) { evidence.record(mark, index + 1) }
+  }
+
+  evidence
+}
+
+pub fn standings(attempts: [Attempt]) -> List<Standing> {
+  claim result.size == Belief.all.size
+
+  Belief.all.map(belief => standing(belief, attempts))
+}
+
+// The drill stays with the freshest suspect. With no suspect, it takes the open beliefs in turn,
+// and once they're all ruled out it goes round all four for practice.
+pub fn focus(all: [Standing]) -> Standing {
+  require not all.is_empty()
+  claim if all.any(it => it.is_suspect()) { result.is_suspect() }
+  claim if all.any(it => not it.is_cleared()) { not result.is_cleared() }
+
+  if all.filter(it => it.is_suspect()).max_by(it => it.latest) is some(suspect) { return suspect }
+  open = all.filter(it => not it.is_cleared())
+  open.min_by(it => it.latest) else all.min_by(it => it.latest) else panic("there are no beliefs")
+}
+
+// After a mistake comes the simplest example there is. Each right answer then earns a harder one.
+pub fn Standing.request(self) -> Request {
+  simplest: Form = if @belief == :round_at_end { :two_steps } else { :one_step }
+  if @streak == 0 {
+    return Request { belief: @belief, form: simplest, least_digits: 2 }
+  }
+
+  // The beliefs are out of step with each other, so that the two longer forms alternate.
+  longer: Form = if (@streak + Int(@belief)) % 2 == 1 { :two_orders } else { :two_steps }
+  form = if @streak % streak_to_clear == 0 { simplest } else { longer }
+  Request { belief: @belief, form, least_digits: min(3 + @streak, 5) }
+}

@@ -1,0 +1,111 @@
+import ./beliefs { Belief, Method }
+import ./coach { Status }
+import ./questions { Question }
+
+// Answers as someone who follows the method would. If that answer isn't on the line, they see as
+// much and get it right.
+fn play(edit drill: Drill, method: Method, seed: Int = 1) {
+  example = drill.example()
+  answer = example.answer_by(method)
+  drill.answer(example, if answer.can_be_given() { answer } else { example.answer_by(:right) })
+  drill.advance(seed)
+}
+
+// No example in these tests comes to 0.125.
+fn slip(edit drill: Drill) {
+  drill.answer(drill.example(), :number(1))
+  drill.advance(1)
+}
+
+fn statuses(drill: Drill) -> List<Status> { drill.standings().map(it => it.status()) }
+
+test "twelve right answers rule out all four beliefs, with one order question each" (seed: u8) {
+  var drill = Drill()
+  for _ in 0..11 { play(edit drill, :right, seed) }
+  expect statuses(drill) == [:cleared, :cleared, :cleared, :testing]
+  play(edit drill, :right, seed)
+  expect statuses(drill) == [:cleared, :cleared, :cleared, :cleared]
+  orders = drill.attempts.filter(it => it.example.question.kind == :order)
+  expect orders.size == 4 and Set.of(orders.map(it => it.example.target)).size == 4
+}
+
+test "someone who holds one belief is found out, and is never suspected of another" (
+  belief: Belief,
+  seed: u8,
+) {
+  var drill = Drill()
+  for _ in 0..6 {
+    play(edit drill, :mistaken(belief), seed)
+    expect drill.standings().all(it => it.belief == belief or not it.is_suspect())
+  }
+
+  expect coach.standing(belief, drill.attempts).status() == :confirmed
+  expect drill.example().target == belief
+}
+
+test "a suspect is followed up until three right answers in a row, and a slip restarts those" {
+  var drill = Drill()
+  play(edit drill, :mistaken(:ties_up))
+  for _ in 0..2 { play(edit drill, :right) }
+  slip(edit drill)
+  for _ in 0..2 { play(edit drill, :right) }
+  expect statuses(drill) == [:suspected, :untested, :untested, :untested]
+  play(edit drill, :right)
+  expect statuses(drill) == [:cleared, :untested, :untested, :untested]
+  expect drill.example().target == :chopping
+  expect drill.right_count() == 5
+}
+
+test "a slip that fits no belief raises no suspicion" {
+  var drill = Drill()
+  slip(edit drill)
+  expect statuses(drill) == [:testing, :untested, :untested, :untested]
+  expect drill.example().target == :chopping
+}
+
+test "a belief that was ruled out can come back" {
+  var drill = Drill()
+  for _ in 0..12 { play(edit drill, :right) }
+  play(edit drill, :mistaken(:ties_up))
+  expect statuses(drill) == [:suspected, :cleared, :cleared, :cleared]
+  expect drill.example().target == :ties_up
+}
+
+test "a second answer, and an answer to a question that has gone, are both ignored" {
+  var drill = Drill()
+  first = drill.example()
+  drill.answer(first, :number(128))
+  drill.answer(first, :number(144))
+  expect drill.given() == some(:number(128))
+  drill.advance(1)
+  drill.answer(first, :number(144))
+  expect drill.attempts.size == 1 and drill.given() is none
+}
+
+test "someone who's stuck isn't asked a question that they've seen lately" {
+  var drill = Drill()
+  for _ in 0..2 * memory {
+    question = drill.example().question
+    if drill.attempts.find_last_where(it => it.example.question == question) is some(index) {
+      expect drill.attempts.size - index > memory
+    }
+
+    play(edit drill, :mistaken(:ties_up))
+  }
+}
+
+// A larger `least_digits` only leaves fewer examples, so this covers every request of the coach's.
+test "every request has more examples than the drill remembers" {
+  for belief in Belief.all {
+    for form in search.Form.all {
+      if belief == :round_at_end and form == :one_step { continue }
+      var found = List<Question>()
+      for seed in 0..=memory {
+        example = search.find(search.Request { belief, form, least_digits: 5 }, found, seed)
+        if example is some(fresh) { found.push(fresh.question) }
+      }
+
+      expect Set.of(found).size == memory + 1
+    }
+  }
+}
