@@ -1,0 +1,105 @@
+// The stretch of the line that's on screen, and where things fall in it. Floats are fine here,
+// since they only place the drawing. No number that's shown comes from one.
+import ./format { Eighths, Tiny }
+import ./numerals
+
+// The pixels kept clear at each end, so that the labels there aren't cut off.
+pub const margin = 26.0
+
+// The width of one character of a label, which is set in a monospace font.
+pub const character_width = 8.0
+
+const label_spacing = 7.0
+const widest = 960.0
+const narrowest = 6.0
+
+// `from` and `span` are in eighths.
+pub type Viewport { pub readonly from: F64, pub readonly span: F64 }
+
+// The nearest viewport that stays on the line.
+pub fn Viewport.new(from: F64, span: F64) -> Viewport {
+  allowed_span = span.clamp(narrowest, widest)
+  Viewport { from: from.clamp(0.0, widest - allowed_span), span: allowed_span }
+}
+
+pub fn Viewport.whole() -> Viewport { Viewport(0.0, widest) }
+
+// Shows the points with room to spare. The ends snap to every fourth value, so that the framing
+// doesn't give away which value is the answer.
+pub fn Viewport.around(points: [Eighths]) -> Viewport {
+  lowest = format.below(points.min() else 0).code
+  highest = format.above(points.max() else format.largest).code
+  from = Tiny { code: max(lowest - 1, 0).round_down(4) }.eighths()
+  to = Tiny { code: min((highest + 1).round_up(4), format.value_count - 1) }.eighths()
+  Viewport(F64(from), F64(to - from))
+}
+
+pub fn Viewport.can_zoom_in(self) -> Bool { @span > narrowest }
+pub fn Viewport.can_zoom_out(self) -> Bool { @span < widest }
+
+pub fn Viewport.has(self, point: Eighths) -> Bool { @from <= F64(point) <= @from + @span }
+
+// Zooms in by `factor`, keeping the point `anchor` where it is.
+pub fn Viewport.zoomed(self, factor: F64, anchor: F64) -> Viewport {
+  if factor <= 0.0 { return Viewport.whole() }
+  span = (@span / factor).clamp(narrowest, widest)
+  Viewport(anchor - (anchor - @from) * span / @span, span)
+}
+
+pub fn Viewport.middle(self) -> F64 { @from + @span / 2.0 }
+pub fn Viewport.centered_on(self, point: F64) -> Viewport { Viewport(point - @span / 2.0, @span) }
+
+// The viewport that's this fraction of the way to another.
+pub fn Viewport.toward(self, goal: Viewport, progress: F64) -> Viewport {
+  Viewport(@from + (goal.from - @from) * progress, @span + (goal.span - @span) * progress)
+}
+
+// A viewport as it's drawn across some number of pixels.
+pub data Scale { viewport: Viewport, width: F64 }
+
+fn Scale.pixels_an_eighth(self) -> F64 { max(@width - 2.0 * margin, 1.0) / @viewport.span }
+
+pub fn Scale.x(self, point: Int) -> F64 {
+  margin + (F64(point) - @viewport.from) * @pixels_an_eighth()
+}
+
+pub fn Scale.point_at(self, x: F64) -> F64 { @viewport.from + (x - margin) / @pixels_an_eighth() }
+
+// The values that are drawn, including any in the margins.
+pub fn Scale.values(self) -> List<Tiny> {
+  Tiny.all().filter(tiny => 0.0 <= @x(tiny.eighths()) <= @width)
+}
+
+// The value that a click here means, which is never one that's out of sight.
+pub fn Scale.value_at(self, x: F64) -> Tiny? {
+  @values().min_by(tiny => (@x(tiny.eighths()) - x).abs().ordered_bits())
+}
+
+// The viewport after a gesture that has moved by `dx` to `x`, and spread by `factor`.
+pub fn Scale.after_gesture(self, x: F64, dx: F64, factor: F64) -> Viewport {
+  grabbed = @point_at(x - dx)
+  zoomed = Scale { viewport: @viewport.zoomed(factor, grabbed), width: @width }
+  Viewport(zoomed.viewport.from + grabbed - zoomed.point_at(x), zoomed.viewport.span)
+}
+
+// The values that have room for a label, from left to right. A label is shown whole or not at all,
+// and rounder values get the first claim on the room.
+pub fn Scale.labeled(self) -> List<Tiny> {
+  var chosen = List<Tiny>()
+  for tiny in @values().sorted_by(it => (-min(it.code.trailing_zeros(), 3), it.code)) {
+    (left, right) = @label_edges(tiny)
+    is_crowded = chosen.any(other => {
+      (other_left, other_right) = @label_edges(other)
+      left < other_right + label_spacing and other_left < right + label_spacing
+    })
+
+    if left >= 0.0 and right <= @width and not is_crowded { chosen.push(tiny) }
+  }
+
+  chosen.sorted_by(it => it.code)
+}
+
+fn Scale.label_edges(self, tiny: Tiny) -> (F64, F64) {
+  half = F64(numerals.decimal(tiny.eighths()).size) * character_width / 2.0
+  (@x(tiny.eighths()) - half, @x(tiny.eighths()) + half)
+}

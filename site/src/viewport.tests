@@ -1,0 +1,53 @@
+import ./helpers { point, tiny }
+
+// With these 1,012 pixels, the whole line has one pixel for each eighth.
+fn scale_of(viewport: Viewport) -> Scale { Scale { viewport, width: 960.0 + 2.0 * margin } }
+
+fn labels(scale: Scale) -> Text {
+  scale.labeled().map(it => numerals.decimal(it.eighths())).join(" ")
+}
+
+test "the whole line has every value, to scale" {
+  scale = scale_of(Viewport.whole())
+  expect scale.values().size == 64
+  expect scale.x(point("16")) == margin + 128.0
+}
+
+test "a click on a value's tick means that value, however the line is zoomed" (a: Tiny, b: Tiny) {
+  scale = scale_of(Viewport.around([a.eighths(), b.eighths()]))
+  expect scale.viewport.has(a.eighths()) and scale.viewport.has(b.eighths())
+  for value in scale.values() {
+    expect scale.value_at(scale.x(value.eighths())) == some(value)
+  }
+}
+
+test "a click between two ticks means the nearer" {
+  scale = scale_of(Viewport.whole())
+  expect scale.value_at(scale.x(point("67.875"))) == some(tiny("64"))
+  expect scale.value_at(scale.x(point("68.125"))) == some(tiny("72"))
+}
+
+test "framing snaps outward to every fourth value" {
+  expect Viewport.around([point("9"), point("18")]) == Viewport(64.0, 128.0)
+  expect Viewport.around([point("0"), point("120")]) == Viewport.whole()
+}
+
+test "what's under a gesture stays under it" {
+  before = scale_of(Viewport(100.0, 200.0))
+  after = scale_of(before.after_gesture(500.0, 40.0, 2.0))
+  expect after.viewport.span == 100.0
+  expect after.point_at(500.0).is_near(before.point_at(460.0), 0.000_001)
+}
+
+test "no run of gestures loses the line" (gestures: List<(i16, i16, u8)>) {
+  var viewport = Viewport.whole()
+  for (x, dx, tenths) in gestures {
+    viewport = scale_of(viewport).after_gesture(F64(x), F64(dx), F64(tenths) / 10.0)
+    expect viewport.from >= 0.0 and narrowest <= viewport.span <= widest - viewport.from + 0.000_001
+  }
+}
+
+test "labels thin out where values crowd, and all come back on zooming in" {
+  expect labels(Scale { viewport: Viewport.whole(), width: 352.0 }) == "0 8 16 32 48 64 80 96 112"
+  expect labels(scale_of(Viewport(0.0, 6.0))) == "0 0.125 0.25 0.375 0.5 0.625 0.75"
+}
