@@ -29,6 +29,11 @@ pub fn Tiny.fraction(self) -> Int { @code % values_per_exponent }
 // A value is even if its last bit is 0, whether or not it's an even number.
 pub fn Tiny.is_even(self) -> Bool { @code % 2 == 0 }
 
+// The value this many places along the line, stopping at its ends.
+pub fn Tiny.neighbor(self, places: Int) -> Tiny {
+  Tiny { code: (@code + places).clamp(0, value_count - 1) }
+}
+
 // The fraction with its hidden leading bit, which a subnormal doesn't have.
 pub fn Tiny.significand(self) -> Int {
   if @exponent() == 0 { @fraction() } else { values_per_exponent + @fraction() }

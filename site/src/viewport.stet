@@ -39,6 +39,10 @@ pub fn Viewport.can_zoom_out(self) -> Bool { @span < widest }
 
 pub fn Viewport.has(self, point: Eighths) -> Bool { @from <= F64(point) <= @from + @span }
 
+pub fn Viewport.first_value(self) -> Tiny {
+  format.above(@from.ceil().to_int_clamped(0, format.largest))
+}
+
 // Zooms in by `factor`, keeping the point `anchor` where it is.
 pub fn Viewport.zoomed(self, factor: F64, anchor: F64) -> Viewport {
   if factor <= 0.0 { return Viewport.whole() }

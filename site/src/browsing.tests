@@ -1,0 +1,31 @@
+// Steps that the page tests share.
+import test_tabs { BrowserTab, css, open_tab, wait }
+
+// Opens the page, and lets the line finish zooming in.
+pub fn open_page() -> BrowserTab {
+  tab = open_tab("/")
+  wait(1s)
+  tab
+}
+
+// How far from the line's left edge the middle of an element is drawn.
+pub fn x_of(tab: BrowserTab, target: Str) -> F64 {
+  box = tab.bounding_box(target)
+  box.x + box.width / 2.0 - tab.bounding_box(css("#line")).x
+}
+
+pub fn labels(tab: BrowserTab) -> List<Text> { tab.texts(css("#line .label")) }
+
+pub fn x_of_label(tab: BrowserTab, label: Str) -> F64 {
+  index = labels(tab).find_where(it => it == label) else panic("{label} isn't labeled")
+  box = tab.bounding_boxes(css("#line .label"))[index]
+  box.x + box.width / 2.0 - tab.bounding_box(css("#line")).x
+}
+
+pub fn click_value(tab: BrowserTab, label: Str) {
+  tab.point_at(css("#line"), x_of_label(tab, label), 100.0)
+  tab.pointer_down()
+  tab.pointer_up()
+}
+
+pub fn picked(tab: BrowserTab) -> List<Text> { tab.texts(css(".pin.picked text")) }

@@ -1,0 +1,149 @@
+// The zoomable line, which has a tick for every value in the format.
+import page
+import extra/gestures
+import extra/zoomable/buttons
+import ./format { Tiny }
+import ./line_parts { Bands, Overview, Pin, Ticks }
+import ./numerals { decimal }
+import ./viewport { Scale, Viewport }
+
+const flight_ms = 550.0
+const label_room = 30.0
+const axis = 190.0
+
+// The line starts out whole, and flies in to `home`. Only one can be on the page at a time.
+pub view NumberLine(home: Viewport, picked: Tiny?, can_pick: Bool, on.pick: Tiny) {
+  var shown = Viewport.whole()
+  var goal = Viewport.whole()
+  var width = 800.0
+  var pointers = gestures.Pointers.new()
+  var hover_x: F64? = none
+
+  live scale = Scale { viewport: @shown, width: @width }
+  live hovered = if can_pick and @hover_x is some(x) { @scale.value_at(x) } else { none }
+
+  task measure {
+    await page.watch_rect("#line", box => @width = box?.width else @width)
+  }
+
+  task go_home {
+    restart on home
+
+    @goal = home
+  }
+
+  task fly {
+    restart on @goal
+
+    if Window.matches_media("(prefers-reduced-motion: reduce)") { @shown = @goal }
+    origin = @shown
+    started = await Window.next_frame()
+    while @shown != @goal {
+      progress = (await Window.next_frame() - started) / flight_ms
+      @shown = if progress < 1.0 { origin.toward(@goal, ease(progress)) } else { @goal }
+    }
+  }
+
+  // A value that's picked by a key or a button may be out of sight.
+  task follow_pick {
+    restart on picked
+
+    point = picked?.eighths() else return
+    if not @goal.has(point) { @goal = @goal.centered_on(F64(point)) }
+  }
+
+  fn jump(viewport: Viewport) { (@shown, @goal) = (viewport, viewport) }
+
+  fn follow(motion: gestures.Motion) {
+    jump(@scale.after_gesture(motion.x, motion.dx, motion.scale))
+  }
+
+  fn zoom(factor: F64) {
+    anchor = if picked is some(tiny) and @goal.has(tiny.eighths()) {
+      F64(tiny.eighths())
+    } else {
+      @goal.middle()
+    }
+
+    @goal = @goal.zoomed(factor, anchor)
+  }
+
+  fn pick_at(x: F64) {
+    if can_pick and @scale.value_at(x) is some(tiny) { on.pick(tiny) }
+  }
+
+  fn step(by: Int) {
+    if can_pick {
+      on.pick(picked?.neighbor(by) else @goal.first_value())
+    } else {
+      @goal = @goal.centered_on(@goal.middle() + F64(by) * @goal.span / 5.0)
+    }
+  }
+
+  fn press_key(key: KeyEvent) {
+    if key.ctrl or key.meta or key.alt { return }
+    match key.key {
+      "ArrowLeft" | "ArrowDown" => step(-1)
+      "ArrowRight" | "ArrowUp" => step(1)
+      "+" | "=" => zoom(2.0)
+      "-" => zoom(0.5)
+      "0" => zoom(0.0)
+      else => return
+    }
+
+    key.prevent_default()
+  }
+
+  // A plain turn of the wheel is left to scroll the page.
+  fn turn_wheel(wheel: PointerEvent) {
+    if not (wheel.ctrl or wheel.meta or wheel.dx.abs() > wheel.dy.abs()) { return }
+    wheel.prevent_default()
+    follow(gestures.wheel(wheel))
+  }
+
+  <div class="number-line">
+    <div
+      id="line"
+      class.pickable={can_pick}
+      tabindex="0"
+      role={if can_pick { "slider" } else { "group" }}
+      aria-label="Number line"
+      aria-valuemin={if can_pick { some("0") } else { none }}
+      aria-valuemax={if can_pick { some(decimal(format.largest)) } else { none }}
+      aria-valuenow={picked.map(it => decimal(it.eighths()))}
+      on.pointerdown={if event.button == 0 { @pointers.press(event) }}
+      on.pointermove={
+        @hover_x = if event.touch { none } else { some(event.x) }
+        if @pointers.move(event) is some(motion) { follow(motion) }
+      }
+      on.pointerup={if @pointers.lift(event) { pick_at(event.x) }}
+      on.pointercancel={@pointers.cancel(event)}
+      on.pointerleave={@hover_x = none}
+      on.wheel={turn_wheel(event)}
+      on.keydown={press_key(event)}
+    >
+      <svg width="100%" height={axis + label_room} aria-hidden="true">
+        <Bands scale={@scale} axis={axis}/>
+        <Ticks scale={@scale} axis={axis}/>
+        if @hovered is some(tiny) and @hovered != picked {
+          <Pin scale={@scale} axis={axis} tiny={tiny} is_picked={false}/>
+        }
+        if picked is some(tiny) {
+          <Pin scale={@scale} axis={axis} tiny={tiny} is_picked={true}/>
+        }
+      </svg>
+    </div>
+    <div class="controls">
+      <Overview shown={@shown} on.center={jump(@shown.centered_on(value))}/>
+      <div class="zoom">
+        <buttons.Buttons
+          can_zoom_in={@goal.can_zoom_in()}
+          can_zoom_out={@goal.can_zoom_out()}
+          on.zoom={zoom(value)}
+        />
+      </div>
+    </div>
+  </div>
+}
+
+fn ease(progress: F64) -> F64 { 1.0 - (1.0 - progress).powi(3) }

@@ -1,0 +1,83 @@
+import test_tabs { BrowserTab, css, wait }
+import ./browsing { click_value, labels, open_page, picked, x_of_label }
+
+with test_tabs
+
+fn open_whole_line() -> BrowserTab {
+  tab = open_page()
+  tab.press_in(css("#line"), "0")
+  wait(1s)
+  tab
+}
+
+test "the whole line has 64 values, drawn to scale, and half of them are even" {
+  tab = open_whole_line()
+  expect tab.count(css(".dot")) == 64 and tab.count(css(".dot.even")) == 32
+  unit = (x_of_label(tab, "120") - x_of_label(tab, "0")) / 120.0
+  expect (x_of_label(tab, "64") - x_of_label(tab, "0")).is_near(64.0 * unit, 1.0)
+  expect tab.texts(css(".gap")).join(", ").ends_with("gap 2, gap 4, gap 8")
+}
+
+test "a click picks a value, and the arrow keys move to its neighbors" {
+  tab = open_whole_line()
+  click_value(tab, "64")
+  expect picked(tab) == ["64"]
+  tab.press("left")
+  expect picked(tab) == ["60"]
+  for _ in 0..12 { tab.press("right") }
+  expect picked(tab) == ["120"]
+}
+
+test "zooming in on zero shows the smallest values in full" {
+  tab = open_whole_line()
+  click_value(tab, "0")
+  for _ in 0..8 { tab.click("Zoom in") }
+  wait(1s)
+  expect labels(tab) == ["0", "0.125", "0.25", "0.375", "0.5", "0.625", "0.75"]
+  expect tab.is_disabled("Zoom in")
+
+  // The line follows a pick that steps out of sight.
+  for _ in 0..9 { tab.press_in(css("#line"), "right") }
+  wait(1s)
+  expect picked(tab) == ["1.125"] and labels(tab).has("1.125")
+  tab.click("Show all")
+  wait(1s)
+  expect tab.count(css(".dot")) == 64
+}
+
+test "a drag carries the line along, and picks nothing" {
+  tab = open_whole_line()
+  tab.click("Zoom in")
+  wait(1s)
+  start = x_of_label(tab, "64")
+  tab.point_at(css("#line"), start, 100.0)
+  tab.pointer_down()
+  tab.point_at(css("#line"), start - 150.0, 100.0)
+  tab.pointer_up()
+  wait(1s)
+  expect x_of_label(tab, "64").is_near(start - 150.0, 1.5)
+  expect picked(tab).is_empty()
+}
+
+test "a pinch zooms in, and a touch that's interrupted picks nothing" {
+  tab = open_whole_line()
+  tab.finger_down(css("#line"), 300.0, 100.0)
+  tab.cancel_touch()
+  tab.finger_down(css("#line"), 400.0, 100.0, finger: 1)
+  tab.finger_down(css("#line"), 500.0, 100.0, finger: 2)
+  tab.finger_move(css("#line"), 700.0, 100.0, finger: 2)
+  tab.finger_up(finger: 1)
+  tab.finger_up(finger: 2)
+  expect tab.count(css(".dot")) < 32
+  expect picked(tab).is_empty()
+}
+
+test "pressing the overview moves the line there" {
+  tab = open_whole_line()
+  for _ in 0..2 { tab.click("Zoom in") }
+  wait(1s)
+  tab.point_at(css(".overview svg"), 950.0, 10.0)  // The overview is measured in eighths.
+  tab.pointer_down()
+  tab.pointer_up()
+  expect labels(tab) == ["96", "104", "112", "120"]
+}
