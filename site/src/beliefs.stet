@@ -12,3 +12,7 @@ pub table Belief | title: Str {
 pub Belief is Json
 
 pub type Method = right | mistaken(Belief)
+
+pub fn Method.all() -> List<Method> {
+  [Method.right] + Belief.all.map(belief => Method.mistaken(belief))
+}

@@ -1,5 +1,9 @@
 // Steps that the page tests share.
+import json
 import test_tabs { BrowserTab, css, open_tab, wait }
+import ./beliefs { Belief }
+import ./helpers
+import ./questions { Example, Kind, Question }
 
 // Opens the page, and lets the line finish zooming in.
 pub fn open_page() -> BrowserTab {
@@ -29,3 +33,25 @@ pub fn click_value(tab: BrowserTab, label: Str) {
 }
 
 pub fn picked(tab: BrowserTab) -> List<Text> { tab.texts(css(".pin.picked text")) }
+
+pub fn answer(tab: BrowserTab, label: Str) {
+  click_value(tab, label)
+  tab.click("Check")
+}
+
+pub fn next(tab: BrowserTab) {
+  tab.click("Next question")
+  wait(1s)
+}
+
+pub fn verdict(tab: BrowserTab) -> List<Text> { tab.texts(css("#verdict > *")) }
+
+// Opens a saved drill whose first question is this one.
+pub fn open_at(kind: Kind, sum: Str, target: Belief) -> BrowserTab {
+  question = Question { kind, sum: helpers.sum(sum) }
+  example = Example.of(question, target) else panic("{sum} doesn't expose {target.name}")
+  tab = open_tab("/")
+  tab.store(:local, "drill", "\{\"attempts\":[],\"open\":{json.encode(example)}}")
+  wait(1s)
+  tab
+}

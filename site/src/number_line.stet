@@ -12,7 +12,7 @@ const label_room = 30.0
 const axis = 190.0
 
 // The line starts out whole, and flies in to `home`. Only one can be on the page at a time.
-pub view NumberLine(home: Viewport, picked: Tiny?, can_pick: Bool, on.pick: Tiny) {
+pub view NumberLine(home: Viewport, picked: Tiny?, can_pick: Bool, on.pick: Tiny, on.confirm) {
   var shown = Viewport.whole()
   var goal = Viewport.whole()
   var width = 800.0
@@ -88,6 +88,7 @@ pub view NumberLine(home: Viewport, picked: Tiny?, can_pick: Bool, on.pick: Tiny
       "+" | "=" => zoom(2.0)
       "-" => zoom(0.5)
       "0" => zoom(0.0)
+      "Enter" => on.confirm()
       else => return
     }
 

@@ -3,7 +3,7 @@ import json { Json }
 import ./beliefs { Belief, Method }
 import ./format { Eighths }
 import ./numerals
-import ./sums { Sum }
+import ./sums { Sum, Working }
 
 // `result` asks what a sum comes to. `order` asks whether the sum or its reordering ends closer to
 // the true total.
@@ -90,6 +90,27 @@ pub fn Example.answer_by(self, method: Method) -> Answer {
   claim never panics
 
   @question.answer_by(method) else panic("every method can answer an example")
+}
+
+pub fn Example.working(self, method: Method) -> Working {
+  claim never panics
+
+  @question.sum.work(method) else panic("every method can work an example")
+}
+
+pub fn Example.reordered_working(self, method: Method) -> Working {
+  require @question.kind == :order
+  claim never panics
+
+  @question.sum.reordered().work(method) else panic("every method can work both orders")
+}
+
+// The points that the line has to show: all that any method touches, in each order that's asked
+// about.
+pub fn Example.landmarks(self) -> List<Eighths> {
+  var points = @question.sum.landmarks()
+  if @question.kind == :order { points.append(@question.sum.reordered().landmarks()) }
+  points
 }
 
 pub type Diagnosis = right | follows(Belief) | unexplained

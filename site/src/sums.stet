@@ -31,6 +31,11 @@ pub fn Working.hops(self) -> List<Hop> {
 
 pub fn Working.result(self) -> Eighths { @second?.kept else @first.kept }
 
+// Every point that the working touches.
+pub fn Working.points(self) -> List<Eighths> {
+  @hops().flat_map(hop => [hop.from, hop.exact, hop.kept])
+}
+
 // What the step adds, in eighths.
 pub fn Step.change(self) -> Int {
   match @operator {
@@ -81,6 +86,11 @@ fn Sum.hop(self, from: Eighths, step: Step, method: Method, is_last: Bool) -> Ho
   }
 
   Hop { from, step, exact, kept }
+}
+
+// Every point that some method touches.
+pub fn Sum.landmarks(self) -> List<Eighths> {
+  Method.all().filter_map(method => @work(method)).flat_map(working => working.points())
 }
 
 // The brief's rule. The right method works out each step exactly, from what the step before it

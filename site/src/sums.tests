@@ -1,10 +1,10 @@
-import ./beliefs { Belief }
 import ./helpers { sum }
 
 // The right result, and then those of ties up, chopping, rounding at the end and even spacing.
 fn results(text: Str) -> Text {
-  methods: List<Method> = [Method.right] + Belief.all.map(belief => Method.mistaken(belief))
-  methods.map(method => sum(text).work(method).map(it => decimal(it.result())) else "off").join(" ")
+  Method.all()
+    .map(method => sum(text).work(method).map(it => decimal(it.result())) else "off")
+    .join(" ")
 }
 
 test "each method gives the answer that was worked out by hand" {

@@ -1,0 +1,16 @@
+// The drill in progress, which is saved in the browser and shared by its tabs.
+import storage
+import ./drill { Drill }
+import ./questions { Answer, Example }
+
+live saved = storage.slot("drill", Drill())
+
+pub live current = @saved.value
+pub live standings = @current.standings()
+
+pub fn answer(asked: Example, given: Answer) { @saved.change(it => it.answer(asked, given)) }
+
+pub fn advance() {
+  seed = Random.below(1_000_000_000)
+  @saved.change(it => it.advance(seed))
+}
