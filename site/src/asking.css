@@ -32,7 +32,7 @@
 
 .orders input { grid-row: span 2 }
 .orders span { color: var(--faint); font-size: 0.85rem }
-.orders strong { color: var(--ink); font-size: 1.1rem; word-spacing: -0.1em }
+.orders strong { color: var(--ink); font-size: 1.1rem }
 .orders label:has(:enabled) { cursor: pointer }
 .orders label:has(:checked) { border-color: var(--pick) }
 .orders label.wrong:has(:checked) { border-color: var(--bad) }

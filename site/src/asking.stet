@@ -4,6 +4,7 @@ import ./format { Tiny }
 import ./number_line { NumberLine }
 import ./numerals { decimal }
 import ./questions { Answer, Closer, Example }
+import ./routes
 import ./session
 import ./sums { Sum }
 import ./verdict { Verdict }
@@ -49,6 +50,8 @@ pub view Asking(example: Example, given: Answer?) {
       home={@home}
       picked={@picked}
       can_pick={@picks_value}
+      routes={if given is some(answer) { routes.for_answer(example, answer) } else { [] }}
+      true_total={if example.question.kind == :order { some(@sum.true_total()) } else { none }}
       on.pick={pick(value)}
       on.confirm={check()}
     />

@@ -2,11 +2,11 @@
 import json { Json }
 
 // The mistakes that the drill can recognize, in the order that it first tries them.
-pub table Belief | title: Str {
-  ties_up        | "Breaking ties upward"
-  chopping       | "Chopping"
-  round_at_end   | "Rounding only at the end"
-  even_spacing   | "Assuming even spacing"
+pub table Belief | title: Str                 | nickname: Str {
+  ties_up        | "Breaking ties upward"     | "ties up"
+  chopping       | "Chopping"                 | "chopping"
+  round_at_end   | "Rounding only at the end" | "round at end"
+  even_spacing   | "Assuming even spacing"    | "even spacing"
 }
 
 pub Belief is Json

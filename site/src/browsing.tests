@@ -12,14 +12,9 @@ pub fn open_page() -> BrowserTab {
   tab
 }
 
-// How far from the line's left edge the middle of an element is drawn.
-pub fn x_of(tab: BrowserTab, target: Str) -> F64 {
-  box = tab.bounding_box(target)
-  box.x + box.width / 2.0 - tab.bounding_box(css("#line")).x
-}
-
 pub fn labels(tab: BrowserTab) -> List<Text> { tab.texts(css("#line .label")) }
 
+// How far a label's middle is from the line's left edge.
 pub fn x_of_label(tab: BrowserTab, label: Str) -> F64 {
   index = labels(tab).find_where(it => it == label) else panic("{label} isn't labeled")
   box = tab.bounding_boxes(css("#line .label"))[index]

@@ -7,3 +7,24 @@
 
 .controls { display: flex; align-items: center; gap: 1rem }
 .zoom > :global(*) { position: static; flex-direction: row }
+
+.legend {
+  display: flex;
+  flex-wrap: wrap;
+  gap: 0.1rem 1rem;
+  margin: 0;
+  padding: 0;
+  color: var(--faint);
+  font-size: 0.8rem;
+}
+
+.legend li { display: flex; align-items: center; gap: 0.35rem; margin: 0 }
+.legend .hint { margin-inline-start: auto }
+.legend i { width: 9px; height: 9px; border: 1.5px solid var(--ink); border-radius: 50% }
+.legend .even { background: var(--ink) }
+.legend .exact { border-radius: 0; rotate: 45deg }
+.legend .total { width: 0; height: 14px; border: 0; border-left: 2px dashed var(--pick); border-radius: 0 }
+
+@media (max-width: 40rem) {
+  .legend .hint { display: none }
+}

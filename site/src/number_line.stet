@@ -3,22 +3,33 @@ import page
 import extra/gestures
 import extra/zoomable/buttons
 import ./format { Tiny }
+import ./lanes { Lane, TrueTotal, lane_height }
 import ./line_parts { Bands, Overview, Pin, Ticks }
 import ./numerals { decimal }
+import ./routes { Route }
 import ./viewport { Scale, Viewport }
 
 const flight_ms = 550.0
 const label_room = 30.0
-const axis = 190.0
+const caption_room = 22.0
 
 // The line starts out whole, and flies in to `home`. Only one can be on the page at a time.
-pub view NumberLine(home: Viewport, picked: Tiny?, can_pick: Bool, on.pick: Tiny, on.confirm) {
+pub view NumberLine(
+  home: Viewport,
+  picked: Tiny?,
+  can_pick: Bool,
+  on.pick: Tiny,
+  on.confirm,
+  routes: [Route] = [],
+  true_total: Int? = none,
+) {
   var shown = Viewport.whole()
   var goal = Viewport.whole()
   var width = 800.0
   var pointers = gestures.Pointers.new()
   var hover_x: F64? = none
 
+  live axis = caption_room + F64(max(routes.size, 2)) * lane_height + 8.0
   live scale = Scale { viewport: @shown, width: @width }
   live hovered = if can_pick and @hover_x is some(x) { @scale.value_at(x) } else { none }
 
@@ -123,14 +134,23 @@ pub view NumberLine(home: Viewport, picked: Tiny?, can_pick: Bool, on.pick: Tiny
       on.wheel={turn_wheel(event)}
       on.keydown={press_key(event)}
     >
-      <svg width="100%" height={axis + label_room} aria-hidden="true">
-        <Bands scale={@scale} axis={axis}/>
-        <Ticks scale={@scale} axis={axis}/>
+      <svg width="100%" height={@axis + label_room} aria-hidden="true">
+        <Bands scale={@scale} axis={@axis}/>
+        <Ticks scale={@scale} axis={@axis}/>
+        if true_total is some(total) { <TrueTotal scale={@scale} total={total} axis={@axis}/> }
+        for index, route in routes key index {
+          <Lane
+            scale={@scale}
+            route={route}
+            top={caption_room + F64(index) * lane_height}
+            axis={@axis}
+          />
+        }
         if @hovered is some(tiny) and @hovered != picked {
-          <Pin scale={@scale} axis={axis} tiny={tiny} is_picked={false}/>
+          <Pin scale={@scale} axis={@axis} tiny={tiny} is_picked={false}/>
         }
         if picked is some(tiny) {
-          <Pin scale={@scale} axis={axis} tiny={tiny} is_picked={true}/>
+          <Pin scale={@scale} axis={@axis} tiny={tiny} is_picked={true}/>
         }
       </svg>
     </div>
@@ -144,6 +164,15 @@ pub view NumberLine(home: Viewport, picked: Tiny?, can_pick: Bool, on.pick: Tiny
         />
       </div>
     </div>
+    <ul class="legend">
+      <li><i class="even"></i>"even: last bit 0"</li>
+      <li><i></i>"odd: last bit 1"</li>
+      if not routes.is_empty() {
+        <li><i class="exact"></i>"exact result, before rounding"</li>
+      }
+      if true_total is not none { <li><i class="total"></i>"true total"</li> }
+      <li class="hint">"Drag to pan. Pinch or Ctrl-scroll to zoom."</li>
+    </ul>
   </div>
 }
 

@@ -1,0 +1,47 @@
+import test_tabs { BrowserTab, css }
+import ./browsing { answer, open_at, x_of_label }
+
+with test_tabs
+
+// Whether the matches are drawn at these numbers, in this order, to within a pixel.
+fn are_at(tab: BrowserTab, selector: Str, numbers: [F64]) -> Bool {
+  sixteen = tab.bounding_box(css("#line")).x + x_of_label(tab, "16")
+  unit = (x_of_label(tab, "24") - x_of_label(tab, "16")) / 8.0
+  boxes = tab.bounding_boxes(css(selector))
+  boxes.size == numbers.size and boxes.size.all_below(index => {
+    middle = boxes[index].x + boxes[index].width / 2.0
+    middle.is_near(sixteen + (numbers[index] - 16.0) * unit, 1.0)
+  })
+}
+
+test "the right working and the mistaken one are drawn where their numbers are" {
+  tab = open_at(:result, "(16 + 1) + 1", :round_at_end)
+  expect tab.count(css(".lane")) == 0
+  answer(tab, "18")
+  expect tab.texts(css(".lane .flag")) == ["right: 16", "round at end: 18"]
+  expect are_at(tab, ".lane.good .from", [16.0, 16.0])
+  expect are_at(tab, ".lane.good .exact", [17.0, 17.0])
+  expect are_at(tab, ".lane.bad .from", [16.0, 17.0])
+  expect are_at(tab, ".lane.bad .exact", [17.0, 18.0])
+  expect are_at(tab, ".landing", [16.0, 18.0])
+}
+
+test "the mistake that's drawn is the one that was made, or else the one that was avoided" {
+  tab = open_at(:result, "(16 + 1) + 1", :round_at_end)
+  answer(tab, "20")
+  expect tab.texts(css(".lane.bad .flag")) == ["ties up: 20"]
+
+  avoided = open_at(:result, "(16 + 1) + 1", :round_at_end)
+  answer(avoided, "16")
+  expect avoided.texts(css(".lane.plain .flag")) == ["round at end: 18"]
+}
+
+test "both orders are drawn against the true total" {
+  tab = open_at(:order, "(7 + 16) + 7", :round_at_end)
+  tab.click("Order A")
+  tab.click("Check")
+  expect tab.texts(css(".lane .flag")) == ["Order A: 32", "Order B: 30"]
+  expect tab.texts(css(".lane.good .step")) == ["+ 7", "+ 16"]
+  expect are_at(tab, ".lane .exact", [23.0, 31.0, 14.0, 30.0])
+  expect tab.attribute(css(".true-total"), "x1") == tab.attribute(css(".lane.good .landing"), "cx")
+}

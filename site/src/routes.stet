@@ -1,0 +1,40 @@
+// The workings that are drawn on the line, each in a lane of its own.
+import ./beliefs { Belief }
+import ./numerals { decimal }
+import ./questions { Answer, Closer, Example }
+import ./sums { Working }
+
+pub type Tone = good | bad | plain
+
+pub data Route { name: Text, tone: Tone, working: Working }
+
+pub fn Route.caption(self) -> Text { "{@name}: {decimal(@working.result())}" }
+
+// The belief that an explanation is about: the one behind the answer, or else the trap that was
+// set.
+pub fn belief_to_explain(example: Example, given: Answer) -> Belief {
+  if example.diagnose(given) is :follows(belief) { belief } else { example.target }
+}
+
+// For a result, these are the right working and the mistaken one. For an order, they're both
+// orders.
+pub fn for_answer(example: Example, given: Answer) -> List<Route> {
+  if example.question.kind == :order {
+    return [
+      order_route(example, :as_written, example.working(:right)),
+      order_route(example, :reordered, example.reordered_working(:right)),
+    ]
+  }
+
+  belief = belief_to_explain(example, given)
+  tone: Tone = if example.diagnose(given) is :follows(_) { :bad } else { :plain }
+  [
+    Route { name: "right", tone: :good, working: example.working(:right) },
+    Route { name: belief.nickname, tone, working: example.working(:mistaken(belief)) },
+  ]
+}
+
+fn order_route(example: Example, order: Closer, working: Working) -> Route {
+  tone: Tone = if example.answer_by(:right) == :choice(order) { :good } else { :plain }
+  Route { name: order.label, tone, working }
+}
