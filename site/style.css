@@ -46,3 +46,11 @@ html, body { background: var(--paper); color: var(--ink) }
 .sheet :is(h2, h3, p) { margin: 0 }
 .mono { font-family: var(--mono) }
 .faint { color: var(--faint) }
+
+.eyebrow {
+  color: var(--faint);
+  font-size: 0.8rem;
+  font-weight: 600;
+  letter-spacing: 0.06em;
+  text-transform: uppercase;
+}

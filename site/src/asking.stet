@@ -1,5 +1,6 @@
 // One question, from being asked to being explained.
 import icons { Icon }
+import ./explanation { Explanation }
 import ./format { Tiny }
 import ./number_line { NumberLine }
 import ./numerals { decimal }
@@ -35,7 +36,7 @@ pub view Asking(example: Example, given: Answer?) {
     match example.question.kind {
       :result => <ResultPrompt
         sum={@sum}
-        draft={@draft}
+        chosen={given else @draft}
         right={given.map(_ => example.answer_by(:right))}
       />
       :order => <OrderPrompt
@@ -57,6 +58,7 @@ pub view Asking(example: Example, given: Answer?) {
     />
     if given is some(answer) {
       <Verdict example={example} given={answer}/>
+      <Explanation example={example} given={answer}/>
     } else {
       <div class="actions">
         if @picked is some(tiny) { <Nudge tiny={tiny} on.pick={pick(value)}/> }
@@ -67,8 +69,8 @@ pub view Asking(example: Example, given: Answer?) {
 }
 
 // The blank follows the pick, until the right answer is revealed in it.
-view ResultPrompt(sum: Sum, draft: Answer?, right: Answer?) {
-  shown = right else draft
+view ResultPrompt(sum: Sum, chosen: Answer?, right: Answer?) {
+  shown = right else chosen
 
   <div class="prompt">
     <h2 class="equation">
@@ -77,7 +79,13 @@ view ResultPrompt(sum: Sum, draft: Answer?, right: Answer?) {
         {shown?.text() else "?"}
       </span>
     </h2>
-    <p class="faint">"Which value is stored? Click it on the line."</p>
+    <p class="faint instruction">
+      if right is not none and chosen is some(answer) {
+        "You picked {answer.text()}."
+      } else {
+        "Which value is stored? Click it on the line."
+      }
+    </p>
   </div>
 }
 

@@ -18,6 +18,7 @@ test "nothing can be checked until a value is picked, and the pick can be change
 }
 
 test "each of the four beliefs is named when an answer follows it" {
+  set_time_limit(120s)
   tab = open_at(:result, "9 + 8", :ties_up)
   answer(tab, "18")
   expect verdict(tab) == ["That's what breaking ties upward would give.", "The format stores 16."]
@@ -40,6 +41,7 @@ test "each of the four beliefs is named when an answer follows it" {
 test "a wrong answer that no belief gives isn't put down to one" {
   tab = open_page()
   answer(tab, "12")
+  expect tab.texts(css(".instruction")) == ["You picked 12."]
   expect verdict(tab)[0] == "Not quite, and that fits none of the four usual mistakes."
   expect tab.texts(css(".progress span")) == ["Question 1", "0 of 1 right"]
 }

@@ -5,9 +5,10 @@ import ./beliefs { Belief }
 import ./helpers
 import ./questions { Example, Kind, Question }
 
-// Opens the page, and lets the line finish zooming in.
+// Opens the page, and lets the line finish zooming in. Few frames keep the tests quick.
 pub fn open_page() -> BrowserTab {
   tab = open_tab("/")
+  tab.set_frame_rate(5)
   wait(1s)
   tab
 }
@@ -45,7 +46,7 @@ pub fn verdict(tab: BrowserTab) -> List<Text> { tab.texts(css("#verdict > *")) }
 pub fn open_at(kind: Kind, sum: Str, target: Belief) -> BrowserTab {
   question = Question { kind, sum: helpers.sum(sum) }
   example = Example.of(question, target) else panic("{sum} doesn't expose {target.name}")
-  tab = open_tab("/")
+  tab = open_page()
   tab.store(:local, "drill", "\{\"attempts\":[],\"open\":{json.encode(example)}}")
   wait(1s)
   tab

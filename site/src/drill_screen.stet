@@ -8,7 +8,7 @@ pub view DrillScreen() {
   live answered = session.current.attempts.size
 
   <section class="sheet" aria-label="Question">
-    <div class="progress">
+    <div class="progress eyebrow">
       <span>"Question {@number}"</span>
       if @answered > 0 {
         <span>"{session.current.right_count()} of {@answered} right"</span>

@@ -19,3 +19,15 @@ table decimal_places(eighths: Int) -> Str {
 pub fn bits(tiny: Tiny) -> Text {
   "{tiny.exponent().to_radix(2, width: 3)} {tiny.fraction().to_radix(2, width: 3)}"
 }
+
+// The point in binary, split into the four significant bits that fit and the rest, which don't.
+pub fn binary_cut(point: Eighths) -> (Text, Text) {
+  whole = (point / 8).to_radix(2)
+  var digits = "{whole}.{(point % 8).to_radix(2, width: 3)}"
+  cut = if whole.size >= 4 { 4 } else { 5 }  // The binary point takes up a place.
+  while digits.size > cut and digits.size > whole.size and not digits.ends_with("1") {
+    digits.truncate(digits.size - 1)
+  }
+
+  (digits[..cut], digits[cut..])
+}

@@ -15,3 +15,18 @@ expect decimal(1) == "0.125"
 expect decimal(80) == "10"
 expect decimal(959) == "119.875"
 expect bits(Tiny { code: 41 }) == "101 001"
+
+expect binary_cut(19 * 8) == ("1001", "1")
+expect binary_cut(100 * 8) == ("1100", "100")
+expect binary_cut(76) == ("1001", ".1")
+expect binary_cut(27) == ("11.01", "1")
+
+test "the binary digits are exact, and those after the cut are just what doesn't fit" {
+  for point in 0..=format.largest {
+    (kept, rest) = binary_cut(point)
+    digits = kept + rest
+    (whole, places) = digits.cut('.')
+    expect "{whole}{(places else "").pad_end(3, fill: '0')}".parse_digits(2) == some(point)
+    expect rest.has('1') == not format.is_value(point)
+  }
+}

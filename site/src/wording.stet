@@ -1,6 +1,9 @@
 // What the page says about an answer.
+import ./beliefs { Belief }
+import ./format { Eighths }
 import ./numerals { decimal }
 import ./questions { Answer, Example }
+import ./rounding
 
 pub fn headline(example: Example, given: Answer) -> Text {
   match example.diagnose(given) {
@@ -20,4 +23,35 @@ pub fn outcome(example: Example) -> Text {
     :choice(:reordered) => "Order B is closer. It gives {reordered}, and order A gives {written}."
     else => "Neither is closer. Order A gives {written}, and order B gives {reordered}."
   }
+}
+
+// Why an exact result is rounded as it is.
+pub fn reason(exact: Eighths) -> Text {
+  (lower, upper) = (format.below(exact).eighths(), format.above(exact).eighths())
+  (number, kept) = (decimal(exact), decimal(rounding.nearest(exact).eighths()))
+  match rounding.position(exact) {
+    :on_a_value => "{number} is a value, so nothing is lost."
+    :halfway => "{number} is exactly halfway. The tie goes to {kept}, whose last bit is 0."
+    :nearer_below => "{number} is nearer to {kept} than to {decimal(upper)}, so it rounds down."
+    :nearer_above => "{number} is nearer to {kept} than to {decimal(lower)}, so it rounds up."
+  }
+}
+
+// What someone with this belief would do to the example, and where that would leave them.
+pub fn mistake(example: Example, belief: Belief) -> Text {
+  method = match belief {
+    :ties_up => "Sending every tie to the larger neighbor"
+    :chopping => "Dropping the bits that don't fit"
+    :round_at_end => "Keeping the middle result exact"
+    :even_spacing => {
+      landmark = example.question.sum.largest_term()
+      "Assuming a gap of {decimal(format.gap_at(landmark))} everywhere, as at {decimal(landmark)},"
+    }
+  }
+
+  written = decimal(example.working(:mistaken(belief)).result())
+  if example.question.kind == :result { return "{method} would give {written}." }
+  reordered = decimal(example.reordered_working(:mistaken(belief)).result())
+  if written == reordered { return "{method} would give {written} in both orders." }
+  "{method} would give {written} for order A and {reordered} for order B."
 }

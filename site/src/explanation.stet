@@ -1,0 +1,29 @@
+// Goes through the right working a step at a time, and then through the belief that gets it wrong.
+import ./close_up { CloseUps }
+import ./lessons
+import ./questions { Answer, Example }
+import ./routes
+import ./wording
+
+pub view Explanation(example: Example, given: Answer) {
+  belief = routes.belief_to_explain(example, given)
+  was_followed = example.diagnose(given) == :follows(belief)
+
+  <div class="explanation">
+    if example.question.kind == :order {
+      <CloseUps working={example.working(:right)} name="Order A"/>
+      <CloseUps working={example.reordered_working(:right)} name="Order B"/>
+    } else {
+      <CloseUps working={example.working(:right)}/>
+    }
+    <aside class="lesson" class.followed={was_followed}>
+      <span class="eyebrow">
+        if was_followed { "Where it went wrong" } else { "The trap in this one" }
+      </span>
+      <h3>{belief.title}</h3>
+      <p class="mistake">{wording.mistake(example, belief)}</p>
+      <p>{lessons.correction(belief)}</p>
+      <p class="faint">"In real doubles: " <code>{lessons.in_doubles(belief)}</code></p>
+    </aside>
+  </div>
+}

@@ -1,0 +1,54 @@
+import test_tabs { css }
+import ./browsing { answer, open_at }
+
+with test_tabs
+
+test "each step is explained from what the step before it kept" {
+  tab = open_at(:result, "(16 + 1) + 1.5", :chopping)
+  answer(tab, "16")
+  expect tab.texts(css(".close-up h3")) == ["16 + 1 = 17", "16 + 1.5 = 17.5"]
+  expect tab.texts(css(".reason")) == [
+    "17 is exactly halfway. The tie goes to 16, whose last bit is 0.",
+    "17.5 is nearer to 18 than to 16, so it rounds up.",
+  ]
+  expect tab.texts(css(".neighbor .value")) == ["16", "18", "16", "18"]
+  expect tab.texts(css(".neighbor.kept .value")) == ["16", "18"]
+  expect tab.texts(css(".neighbor.kept .note")) == ["101 000", "101 001"]
+  expect tab.texts(css(".binary .mono")) == ["10001", "10001.1"]
+  expect tab.texts(css(".binary mark")) == ["1", "1.1"]
+  expect tab.texts(css(".mistake")) == ["Dropping the bits that don't fit would give 16."]
+  expect tab.is_visible("Where it went wrong")
+
+  // 17.5 is three quarters of the way from 16 to 18.
+  (points, marks) = (tab.bounding_boxes(css(".point")), tab.bounding_boxes(css(".close-up .exact")))
+  (from, to) = (points[2].x + points[2].width / 2.0, points[3].x + points[3].width / 2.0)
+  expect (marks[1].x + marks[1].width / 2.0).is_near(from + 0.75 * (to - from), 1.0)
+}
+
+test "a result that fits isn't rounded, and a right answer is still shown the trap" {
+  tab = open_at(:result, "16 − 1", :even_spacing)
+  answer(tab, "15")
+  expect tab.texts(css(".reason")) == ["15 is a value, so nothing is lost."]
+  expect tab.count(css(".binary")) == 0 and tab.is_visible("The trap in this one")
+  expect tab.texts(css(".mistake")) == ["Assuming a gap of 2 everywhere, as at 16, would give 16."]
+}
+
+test "both orders are explained, with what the belief would make of them" {
+  tab = open_at(:order, "(7 + 16) + 7", :round_at_end)
+  tab.click("Neither")
+  tab.click("Check")
+  expect tab.texts(css(".close-up h3"))
+    == ["7 + 16 = 23", "24 + 7 = 31", "7 + 7 = 14", "14 + 16 = 30"]
+  expect tab.texts(css(".mistake"))
+    == ["Keeping the middle result exact would give 30 in both orders."]
+
+  // Order B meets a tie at 10.5. It rightly keeps 10, but 11 would lead on to 19 and then 20.
+  tied = open_at(:order, "(7 + 8) + 3.5", :ties_up)
+  tied.click("Order A")
+  tied.click("Check")
+  expect tied.texts(css(".reason"))[1] == "18.5 is nearer to 18 than to 20, so it rounds down."
+  expect tied.texts(css("#verdict p"))
+    == ["Neither is closer. Order A gives 18, and order B gives 18."]
+  expect tied.texts(css(".mistake"))
+    == ["Sending every tie to the larger neighbor would give 18 for order A and 20 for order B."]
+}
