@@ -4,6 +4,7 @@
 
 :root {
   --radius: 10px;
+  --font-size: 15px;
   --mono: ui-monospace, "SF Mono", "Cascadia Mono", Menlo, Consolas, "DejaVu Sans Mono", monospace;
   --paper: light-dark(#f6f3ec, #14151a);
   --sheet: light-dark(#fffefb, #1d1f26);
@@ -14,6 +15,7 @@
   --pick: light-dark(#3b4cca, #9aa8ff);
   --good: light-dark(#13744f, #5fd3a2);
   --bad: light-dark(#b93a26, #ff9580);
+  --wary: light-dark(#9a5b00, #f2bd63);
 }
 
 html, body { background: var(--paper); color: var(--ink) }

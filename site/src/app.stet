@@ -1,3 +1,4 @@
+import widgets/dialog
 import ./drill_screen { DrillScreen }
 
 view Page() {
@@ -7,5 +8,6 @@ view Page() {
       <p>"A float with six bits has only 64 values. Can you tell where a sum will land?"</p>
     </header>
     <DrillScreen/>
+    <dialog.ConfirmDialog/>
   </main>
 }

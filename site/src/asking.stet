@@ -12,7 +12,7 @@ import ./verdict { Verdict }
 import ./viewport { Viewport }
 
 // Give this a key, so that a draft answer never carries over to another question.
-pub view Asking(example: Example, given: Answer?) {
+pub view Asking(example: Example, given: Answer?, on.next) {
   var draft: Answer? = none
 
   live sum = example.question.sum
@@ -57,7 +57,7 @@ pub view Asking(example: Example, given: Answer?) {
       on.confirm={check()}
     />
     if given is some(answer) {
-      <Verdict example={example} given={answer}/>
+      <Verdict example={example} given={answer} on.next={on.next()}/>
       <Explanation example={example} given={answer}/>
     } else {
       <div class="actions">
@@ -73,7 +73,7 @@ view ResultPrompt(sum: Sum, chosen: Answer?, right: Answer?) {
   shown = right else chosen
 
   <div class="prompt">
-    <h2 class="equation">
+    <h2 id="subject" class="equation">
       "{sum.text()} → "
       <span class="blank" class.filled={shown is not none} class.revealed={right is not none}>
         {shown?.text() else "?"}
@@ -99,11 +99,11 @@ view OrderPrompt(
   sum = example.question.sum
 
   <div class="prompt">
-    <h2>"Which order ends closer to the true total, {decimal(sum.true_total())}?"</h2>
+    <h2 id="subject">"Which order ends closer to the true total, {decimal(sum.true_total())}?"</h2>
     <div
       class="orders"
       role="radiogroup"
-      aria-label="Order"
+      aria-labelledby="subject"
       on.keydown.enter.prevent={on.confirm()}
     >
       for closer in Closer.all {
@@ -111,18 +111,22 @@ view OrderPrompt(
         <label class.right={is_answered and is_right} class.wrong={is_answered and not is_right}>
           <input
             type="radio"
+            id="order-{closer.name}"
             name="order"
             aria-label={closer.label}
+            aria-describedby="sum-{closer.name}"
             checked={chosen == some(:choice(closer))}
             disabled={is_answered}
             on.change={on.choose(closer)}
           />
           <span>{closer.label}</span>
-          match closer {
-            :as_written => <strong class="mono">{sum.text()}</strong>
-            :reordered => <strong class="mono">{sum.reordered().text()}</strong>
-            :neither => <strong>"They're equally close"</strong>
-          }
+          <strong id="sum-{closer.name}" class.mono={closer != :neither}>
+            match closer {
+              :as_written => "{sum.text()}"
+              :reordered => "{sum.reordered().text()}"
+              :neither => "They're equally close"
+            }
+          </strong>
         </label>
       }
     </div>

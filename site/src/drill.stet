@@ -31,6 +31,11 @@ pub fn Drill.right_count(self) -> Int { @attempts.count(attempt => attempt.diagn
 
 pub fn Drill.standings(self) -> List<Standing> { coach.standings(@attempts) }
 
+// Whether this question was chosen because its target was under suspicion.
+pub fn Drill.is_follow_up(self) -> Bool {
+  coach.standing(@example().target, @attempts[..@question_number() - 1]).is_suspect()
+}
+
 // `asked` is the example that the person saw, since another tab may have moved the drill on.
 pub fn Drill.answer(edit self, asked: Example, answer: Answer) {
   claim if old @open == some(asked) {

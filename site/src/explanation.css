@@ -10,6 +10,7 @@
   background: var(--band);
 }
 
+.lesson.across { flex-basis: 100% }
 .lesson h3 { font-size: 1.05rem }
 .lesson.followed .mistake { color: var(--bad) }
 code { color: var(--ink); white-space: nowrap }

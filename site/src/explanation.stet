@@ -1,4 +1,4 @@
-// Goes through the right working a step at a time, and then through the belief that gets it wrong.
+// Describes the belief that gets an example wrong, and goes through the right working step by step.
 import ./close_up { CloseUps }
 import ./lessons
 import ./questions { Answer, Example }
@@ -10,13 +10,11 @@ pub view Explanation(example: Example, given: Answer) {
   was_followed = example.diagnose(given) == :follows(belief)
 
   <div class="explanation">
-    if example.question.kind == :order {
-      <CloseUps working={example.working(:right)} name="Order A"/>
-      <CloseUps working={example.reordered_working(:right)} name="Order B"/>
-    } else {
-      <CloseUps working={example.working(:right)}/>
-    }
-    <aside class="lesson" class.followed={was_followed}>
+    <aside
+      class="lesson"
+      class.followed={was_followed}
+      class.across={example.question.kind == :order}
+    >
       <span class="eyebrow">
         if was_followed { "Where it went wrong" } else { "The trap in this one" }
       </span>
@@ -25,5 +23,11 @@ pub view Explanation(example: Example, given: Answer) {
       <p>{lessons.correction(belief)}</p>
       <p class="faint">"In real doubles: " <code>{lessons.in_doubles(belief)}</code></p>
     </aside>
+    if example.question.kind == :order {
+      <CloseUps working={example.working(:right)} name="Order A"/>
+      <CloseUps working={example.reordered_working(:right)} name="Order B"/>
+    } else {
+      <CloseUps working={example.working(:right)}/>
+    }
   </div>
 }

@@ -10,7 +10,7 @@ pub table thought(belief: Belief) -> Str {
 }
 
 pub table correction(belief: Belief) -> Str {
-  :ties_up      => "A tie goes to the neighbor whose last bit is 0. That's up half the time and down half the time, so long sums don't drift."
+  :ties_up      => "A tie goes to the neighbor whose last bit is 0. That's up as often as it's down, so ties don't push a long sum upward."
   :chopping     => "The extra bits aren't just dropped. They decide which neighbor is nearer, and that may be the one above."
   :round_at_end => "Every operation rounds its own result, and the next one sees only what was kept. That's why order matters."
   :even_spacing => "The gap doubles at each power of two from 2 up. What counts is the gap where the result lands, and not where the sum began."

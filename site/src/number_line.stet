@@ -13,7 +13,8 @@ const flight_ms = 550.0
 const label_room = 30.0
 const caption_room = 22.0
 
-// The line starts out whole, and flies in to `home`. Only one can be on the page at a time.
+// The line starts out whole, and flies in to `home`. Only one can be on the page at a time,
+// and the element whose id is "subject" says what it's showing.
 pub view NumberLine(
   home: Viewport,
   picked: Tiny?,
@@ -120,6 +121,7 @@ pub view NumberLine(
       tabindex="0"
       role={if can_pick { "slider" } else { "group" }}
       aria-label="Number line"
+      aria-describedby="subject"
       aria-valuemin={if can_pick { some("0") } else { none }}
       aria-valuemax={if can_pick { some(decimal(format.largest)) } else { none }}
       aria-valuenow={picked.map(it => decimal(it.eighths()))}

@@ -14,3 +14,5 @@ pub fn advance() {
   seed = Random.below(1_000_000_000)
   @saved.change(it => it.advance(seed))
 }
+
+pub fn start_over() { @saved.set(Drill()) }

@@ -1,10 +1,9 @@
 // Says how an answer went, and offers the next question.
 import icons { Icon }
 import ./questions { Answer, Example }
-import ./session
 import ./wording
 
-pub view Verdict(example: Example, given: Answer) {
+pub view Verdict(example: Example, given: Answer, on.next) {
   live is_right = example.diagnose(given) == :right
 
   <div class="verdict" class.right={@is_right}>
@@ -20,7 +19,7 @@ pub view Verdict(example: Example, given: Answer) {
       autofocus
       aria-describedby="verdict"
       on.keydown={if event.repeat and event.key == "Enter" { event.prevent_default() }}
-      on.click={if event.click_count <= 1 { session.advance() }}
+      on.click={if event.click_count <= 1 { on.next() }}
     >
       "Next question"
     </button>

@@ -1,5 +1,6 @@
 // What the page says about an answer.
 import ./beliefs { Belief }
+import ./coach { Standing }
 import ./format { Eighths }
 import ./numerals { decimal }
 import ./questions { Answer, Example }
@@ -54,4 +55,24 @@ pub fn mistake(example: Example, belief: Belief) -> Text {
   reordered = decimal(example.reordered_working(:mistaken(belief)).result())
   if written == reordered { return "{method} would give {written} in both orders." }
   "{method} would give {written} for order A and {reordered} for order B."
+}
+
+pub fn follow_up(belief: Belief) -> Text {
+  "One of your answers looked like {belief.title.lower_ascii()}. Here's a small example that tests for it."
+}
+
+// The closing words, once every belief has been ruled out.
+pub fn summary(standings: [Standing]) -> Text {
+  unlearned =
+    standings.filter(it => it.marks.has(:matched)).map(it => it.belief.title.lower_ascii())
+  history = match unlearned {
+    [] => "You never fell for any of them."
+    [only] => "Along the way, you stopped {only}."
+    else => {
+      last = unlearned.size - 1
+      "Along the way, you stopped {unlearned[..last].join(", ")} and {unlearned[last]}."
+    }
+  }
+
+  "All four are ruled out. {history} Keep going for practice, if you like."
 }
