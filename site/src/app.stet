@@ -1,13 +1,35 @@
+import site
 import widgets/dialog
+import widgets/tabs
 import ./drill_screen { DrillScreen }
+import ./format_screen { FormatScreen }
+import ./navigation { Screen }
+
+const config = site.Config { base: "./" }
 
 view Page() {
   <main class="page">
     <header class="masthead">
-      <h1>"Rounding in Tiny Floats"</h1>
-      <p>"A float with six bits has only 64 values. Can you tell where a sum will land?"</p>
+      <div>
+        <h1>"Rounding in Tiny Floats"</h1>
+        <p>"A float with six bits has only 64 values. Can you tell where a sum will land?"</p>
+      </div>
+      <tabs.Tabs
+        id="screens"
+        aria-label="Screens"
+        items={Screen.all}
+        selected={navigation.screen}
+        on.select={navigation.show(value)}
+      >
+        view label(screen) { {screen.title} }
+      </tabs.Tabs>
     </header>
-    <DrillScreen/>
+    <tabs.Panel id="screens">
+      match navigation.screen {
+        :drill => <DrillScreen/>
+        :format => <FormatScreen/>
+      }
+    </tabs.Panel>
     <dialog.ConfirmDialog/>
   </main>
 }

@@ -34,6 +34,10 @@ pub fn Tiny.neighbor(self, places: Int) -> Tiny {
   Tiny { code: (@code + places).clamp(0, value_count - 1) }
 }
 
+// Bits are numbered from the last, which is bit 0.
+pub fn Tiny.has_bit(self, place: Int) -> Bool { (@code >> place) % 2 == 1 }
+pub fn Tiny.flipped(self, place: Int) -> Tiny { Tiny { code: @code ^ (1 << place) } }
+
 // The fraction with its hidden leading bit, which a subnormal doesn't have.
 pub fn Tiny.significand(self) -> Int {
   if @exponent() == 0 { @fraction() } else { values_per_exponent + @fraction() }

@@ -1,0 +1,10 @@
+// Which of the page's screens is showing.
+
+pub table Screen | title: Str {
+  drill          | "Drill"
+  format         | "The format"
+}
+
+pub var screen = Screen.drill
+
+pub fn show(next: Screen) { @screen = next }
