@@ -4,6 +4,7 @@ import widgets/tabs
 import ./drill_screen { DrillScreen }
 import ./format_screen { FormatScreen }
 import ./navigation { Screen }
+import ./workbench_screen { WorkbenchScreen }
 
 const config = site.Config { base: "./" }
 
@@ -27,6 +28,7 @@ view Page() {
     <tabs.Panel id="screens">
       match navigation.screen {
         :drill => <DrillScreen/>
+        :workbench => <WorkbenchScreen/>
         :format => <FormatScreen/>
       }
     </tabs.Panel>

@@ -2,6 +2,7 @@
 
 pub table Screen | title: Str {
   drill          | "Drill"
+  workbench      | "Workbench"
   format         | "The format"
 }
 

@@ -1,8 +1,12 @@
 // How numbers are written. All of it starts from whole eighths, so no digit is ever dropped.
 import ./format { Eighths, Tiny }
 
-// An eighth is 0.125, so three places are always enough. Only trailing zeros are left off.
-pub fn decimal(point: Eighths) -> Text { "{point / 8}{decimal_places(point % 8)}" }
+// An eighth is 0.125, so three places are always enough. Only trailing zeros are left off. This
+// takes any number of eighths, since a sum's true total may be off either end of the line.
+pub fn decimal(eighths: Int) -> Text {
+  sign = if eighths < 0 { "−" } else { "" }
+  "{sign}{eighths.abs() / 8}{decimal_places(eighths.abs() % 8)}"
+}
 
 table decimal_places(eighths: Int) -> Str {
   1    => ".125"

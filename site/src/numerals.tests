@@ -14,6 +14,8 @@ expect decimal(0) == "0"
 expect decimal(1) == "0.125"
 expect decimal(80) == "10"
 expect decimal(959) == "119.875"
+expect decimal(-3) == "−0.375"
+expect decimal(964) == "120.5"
 expect bits(Tiny { code: 41 }) == "101 001"
 
 expect binary_cut(19 * 8) == ("1001", "1")

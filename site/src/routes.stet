@@ -2,7 +2,7 @@
 import ./beliefs { Belief }
 import ./numerals { decimal }
 import ./questions { Answer, Closer, Example }
-import ./sums { Working }
+import ./sums { Sum, Working }
 
 pub type Tone = good | bad | plain
 
@@ -37,4 +37,16 @@ pub fn for_answer(example: Example, given: Answer) -> List<Route> {
 fn order_route(example: Example, order: Closer, working: Working) -> Route {
   tone: Tone = if example.answer_by(:right) == :choice(order) { :good } else { :plain }
   Route { name: order.label, tone, working }
+}
+
+// The right working and one belief's, leaving out any that runs off the line.
+pub fn for_comparison(sum: Sum, belief: Belief) -> List<Route> {
+  right = sum.work(:right) else return []
+  var routes: List<Route> = [Route { name: "right", tone: :good, working: right }]
+  if sum.work(:mistaken(belief)) is some(working) {
+    tone: Tone = if working.result() == right.result() { :plain } else { :bad }
+    routes.push(Route { name: belief.nickname, tone, working })
+  }
+
+  routes
 }

@@ -5,6 +5,7 @@ import ./format { Eighths }
 import ./numerals { decimal }
 import ./questions { Answer, Example }
 import ./rounding
+import ./sums { Sum }
 
 pub fn headline(example: Example, given: Answer) -> Text {
   match example.diagnose(given) {
@@ -75,4 +76,33 @@ pub fn summary(standings: [Standing]) -> Text {
   }
 
   "All four are ruled out. {history} Keep going for practice, if you like."
+}
+
+// How a mistaken method's result compares with the right one.
+pub fn comparison(mistaken: Eighths?, right: Eighths) -> Text {
+  result = mistaken else return "leaves the line"
+  if result == right { return "gets away with it" }
+  if not format.is_value(result) { return "isn't even a value" }
+  if result > right {
+    "{decimal(result - right)} too high"
+  } else {
+    "{decimal(right - result)} too low"
+  }
+}
+
+// For a sum that the right method can't finish.
+pub fn why_off_the_line(sum: Sum) -> Text {
+  opening = Sum { ..sum, second: none }
+  (from, step) = if opening.work(:right) is some(working) and sum.second is some(second) {
+    (working.result(), second)
+  } else {
+    (sum.start.eighths(), sum.first)
+  }
+
+  problem = match step.operator {
+    :plus => "is past {decimal(format.largest)}, where the line ends"
+    :minus => "is below zero, and this format has no sign"
+  }
+
+  "{decimal(from)} {step.text()} {problem}. Try another number."
 }

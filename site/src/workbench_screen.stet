@@ -1,0 +1,57 @@
+// Any sum of someone's own, worked out by all five methods side by side.
+import ./beliefs { Belief }
+import ./bench
+import ./close_up { CloseUps }
+import ./number_line { NumberLine }
+import ./numerals { decimal }
+import ./routes
+import ./sum_editor { SumEditor }
+import ./sums { Working }
+import ./viewport { Viewport }
+import ./wording
+
+pub view WorkbenchScreen() {
+  live right = bench.sum.work(:right)
+
+  <section class="sheet">
+    <h2 id="subject">"Try any sum, and see what each belief makes of it"</h2>
+    <SumEditor/>
+    if @right is some(working) {
+      <Results right={working}/>
+    } else {
+      <p class="off-the-line" role="status">{wording.why_off_the_line(bench.sum)}</p>
+    }
+    <NumberLine
+      home={Viewport.around(bench.sum.landmarks())}
+      picked={none}
+      can_pick={false}
+      routes={routes.for_comparison(bench.sum, bench.belief)}
+    />
+    if @right is some(working) { <div class="steps"><CloseUps working={working}/></div> }
+  </section>
+}
+
+view Results(right: Working) {
+  <div class="results">
+    <div class="result right">
+      <span>"The format stores"</span>
+      <b>{decimal(right.result())}</b>
+      <small>"true total {decimal(bench.sum.true_total())}"</small>
+    </div>
+    for belief in Belief.all {
+      result = bench.sum.work(:mistaken(belief))?.result()
+      <button
+        class="plain result"
+        class.differs={result != some(right.result())}
+        aria-pressed={belief == bench.belief}
+        on.click={bench.compare_with(belief)}
+      >
+        <span>{belief.title}</span>
+        <b>
+          if result is some(point) { "{decimal(point)}" } else { "none" }
+        </b>
+        <small>{wording.comparison(result, right.result())}</small>
+      </button>
+    }
+  </div>
+}

@@ -1,0 +1,64 @@
+import test_tabs { BrowserTab, css }
+import ./browsing { open_page }
+
+with test_tabs
+
+fn open_workbench() -> BrowserTab {
+  tab = open_page()
+  tab.click("Workbench")
+  tab
+}
+
+fn results(tab: BrowserTab) -> Text { tab.texts(css(".result b")).join(" ") }
+
+test "all five methods work the sum, and swapping its steps changes the result" {
+  tab = open_workbench()
+  expect results(tab) == "16 20 16 18 16"
+  expect tab.texts(css(".result small"))
+    == ["true total 18", "4 too high", "gets away with it", "2 too high", "gets away with it"]
+  tab.click("Swap the steps")
+  expect tab.value("Third number") == "16"
+  expect tab.texts(css(".close-up h3")) == ["1 + 1 = 2", "2 + 16 = 18"]
+  expect results(tab) == "18 18 18 18 18"
+}
+
+test "choosing a belief draws its working, even where that's not a value" {
+  tab = open_workbench()
+  tab.click("Remove a step")
+  expect tab.is_disabled("Swap the steps")
+  tab.type("First number", "9")
+  tab.type("Second number", "8")
+  tab.click(css("button.result:last-child"))
+  expect tab.texts(css(".lane .flag")) == ["right: 16", "even spacing: 17"]
+  expect tab.texts(css(".result small"))[4] == "isn't even a value"
+}
+
+test "a sum that leaves the line says which step did, and shows no result" {
+  tab = open_workbench()
+  tab.type("Second operation", "−")
+  tab.type("Third number", "18")
+  expect tab.is_visible("16 − 18 is below zero, and this format has no sign. Try another number.")
+  expect tab.count(css(".result")) == 0 and tab.count(css(".lane")) == 0
+  tab.type("First number", "112")
+  expect tab.is_visible("112 + 16 is past 120, where the line ends. Try another number.")
+}
+
+test "rounding can rescue a sum whose true total is below zero" {
+  tab = open_workbench()
+  tab.type("First number", "1.5")
+  tab.type("Second operation", "−")
+  tab.type("Third number", "18")
+  expect results(tab) == "0 0 none none 0"
+  expect tab.texts(css(".result small"))[0] == "true total −0.5"
+}
+
+test "the search finds a new sum that the chosen belief gets wrong" {
+  tab = open_workbench()
+  for index, belief in Belief.all {
+    tab.click(css("button.result:nth-of-type({index + 1})"))
+    before = tab.texts(css(".close-up h3"))
+    tab.click("Find a sum that exposes “{belief.nickname}”")
+    found = tab.texts(css(".result b"))
+    expect found[index + 1] != found[0] and tab.texts(css(".close-up h3")) != before
+  }
+}
