@@ -3,6 +3,7 @@ import widgets/dialog
 import widgets/tabs
 import ./drill_screen { DrillScreen }
 import ./format_screen { FormatScreen }
+import ./history_screen { HistoryScreen }
 import ./navigation { Screen }
 import ./workbench_screen { WorkbenchScreen }
 
@@ -30,6 +31,7 @@ view Page() {
         :drill => <DrillScreen/>
         :workbench => <WorkbenchScreen/>
         :format => <FormatScreen/>
+        :history => <HistoryScreen/>
       }
     </tabs.Panel>
     <dialog.ConfirmDialog/>

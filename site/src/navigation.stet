@@ -4,6 +4,7 @@ pub table Screen | title: Str {
   drill          | "Drill"
   workbench      | "Workbench"
   format         | "The format"
+  history | "History"
 }
 
 pub var screen = Screen.drill
