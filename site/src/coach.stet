@@ -96,15 +96,23 @@ pub fn focus(all: [Standing]) -> Standing {
   open.min_by(it => it.latest) else all.min_by(it => it.latest) else panic("there are no beliefs")
 }
 
-// After a mistake comes the simplest example there is. Each right answer then earns a harder one.
+// After a mistake comes the simplest example there is. Each right answer then earns a longer one.
 pub fn Standing.request(self) -> Request {
-  simplest: Form = if @belief == :round_at_end { :two_steps } else { :one_step }
-  if @streak == 0 {
-    return Request { belief: @belief, form: simplest, least_digits: 2 }
+  Request {
+    belief: @belief,
+    form: form_for(@belief, @streak % streak_to_clear),
+    least_digits: if @streak == 0 { 2 } else { min(3 + @streak, 5) },
   }
+}
 
-  // The beliefs are out of step with each other, so that the two longer forms alternate.
-  longer: Form = if (@streak + Int(@belief)) % 2 == 1 { :two_orders } else { :two_steps }
-  form = if @streak % streak_to_clear == 0 { simplest } else { longer }
-  Request { belief: @belief, form, least_digits: min(3 + @streak, 5) }
+// Not every form can expose every belief. One step can't be rounded late, and whoever breaks ties
+// upward or chops will seldom prefer the worse of two orders.
+pub table form_for(belief: Belief, stage: Int) -> Form {
+  :round_at_end | 0 => :two_steps
+  :round_at_end | _ => :better_order
+  _             | 0 => :one_step
+  _             | 1 => :two_steps
+  :ties_up      | _ => :equal_orders
+  :chopping     | _ => :one_step
+  :even_spacing | _ => :better_order
 }

@@ -19,14 +19,14 @@ fn slip(edit drill: Drill) {
 
 fn statuses(drill: Drill) -> List<Status> { drill.standings().map(it => it.status()) }
 
-test "twelve right answers rule out all four beliefs, with one order question each" (seed: u8) {
+test "twelve right answers rule out all four beliefs, and ask about order four times" (seed: u8) {
   var drill = Drill()
   for _ in 0..11 { play(edit drill, :right, seed) }
   expect statuses(drill) == [:cleared, :cleared, :cleared, :testing]
   play(edit drill, :right, seed)
   expect statuses(drill) == [:cleared, :cleared, :cleared, :cleared]
   orders = drill.attempts.filter(it => it.example.question.kind == :order)
-  expect orders.size == 4 and Set.of(orders.map(it => it.example.target)).size == 4
+  expect orders.size == 4 and orders.count(it => it.answer == :choice(:neither)) == 1
 }
 
 test "someone who holds one belief is found out, and is never suspected of another" (
@@ -97,8 +97,8 @@ test "someone who's stuck isn't asked a question that they've seen lately" {
 // A larger `least_digits` only leaves fewer examples, so this covers every request of the coach's.
 test "every request has more examples than the drill remembers" {
   for belief in Belief.all {
-    for form in search.Form.all {
-      if belief == :round_at_end and form == :one_step { continue }
+    for stage in 0..coach.streak_to_clear {
+      form = coach.form_for(belief, stage)
       var found = List<Question>()
       for seed in 0..=memory {
         example = search.find(search.Request { belief, form, least_digits: 5 }, found, seed)

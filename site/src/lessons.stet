@@ -13,7 +13,7 @@ pub table correction(belief: Belief) -> Str {
   :ties_up      => "A tie goes to the neighbor whose last bit is 0. That's up as often as it's down, so ties don't push a long sum upward."
   :chopping     => "The extra bits aren't just dropped. They decide which neighbor is nearer, and that may be the one above."
   :round_at_end => "Every operation rounds its own result, and the next one sees only what was kept. That's why order matters."
-  :even_spacing => "The gap doubles at each power of two from 2 up. What counts is the gap where the result lands, and not where the sum began."
+  :even_spacing => "The gap doubles at each power of two from 2 up. What counts is the gap where the result lands, and not the gap at the numbers that went in."
 }
 
 // The same surprise in 64-bit floats, as an expression that's true in JavaScript.

@@ -4,7 +4,7 @@ pub table Screen | title: Str {
   drill          | "Drill"
   workbench      | "Workbench"
   format         | "The format"
-  history | "History"
+  history        | "History"
 }
 
 pub var screen = Screen.drill

@@ -11,10 +11,14 @@ import ./sums { Operator, Step, Sum }
 // No value has more digits than 0.125 does.
 const most_digits_in_a_term = 4
 
+// The line should show a whole working at once, with its last gap still wide enough to click in.
+const most_gaps_across = 24
+
 pub table Form | kind: Kind | terms: Int {
   one_step     | :result    | 2
   two_steps    | :result    | 3
-  two_orders   | :order     | 3
+  better_order | :order     | 3
+  equal_orders | :order     | 3
 }
 
 pub data Request { belief: Belief, form: Form, least_digits: Int }
@@ -36,31 +40,32 @@ pub fn find(request: Request, avoid: [Question], seed: Int) -> Example? {
 }
 
 fn fits(request: Request, sum: Sum, avoid: [Question]) -> Bool {
-  question = Question { kind: request.form.kind, sum }
-  question.exposes(request.belief)
-    and is_clear(question, request.belief)
-    and not avoid.has(question)
+  example = Example.of(Question { kind: request.form.kind, sum }, request.belief) else return false
+  has_form(example, request.form) and is_fair(example) and not avoid.has(example.question)
 }
 
-// Leaves out examples that are correct, but would teach badly.
-fn is_clear(question: Question, belief: Belief) -> Bool {
-  written = question.sum.work(:right) else return false
-  var hops = written.hops()
-  match question.kind {
-    // Otherwise 9 + 8 could come straight back as 8 + 9.
-    :result => if question.sum.first.change() > question.sum.start.eighths() { return false }
-    :order => {
-      reordered = question.sum.reordered().work(:right) else return false
-      hops.append(reordered.hops())
+fn has_form(example: Example, form: Form) -> Bool {
+  sum = example.question.sum
+  match form {
+    // The larger number comes first, or 9 + 8 could come straight back as 8 + 9.
+    :one_step | :two_steps => sum.first.change() <= sum.start.eighths()
+    :better_order => example.answer_by(:right) != :choice(:neither)
 
-      // Two different results that miss by the same amount make a trick question.
-      is_draw = question.answer_by(:right) == some(:choice(:neither))
-      if is_draw and written.result() != reordered.result() { return false }
-    }
+    // Two different results that miss by the same amount would make a trick question.
+    :equal_orders => example.working(:right).result() == example.reordered_working(:right).result()
   }
+}
+
+// Leaves out examples that someone could get wrong for a reason other than their belief.
+fn is_fair(example: Example) -> Bool {
+  working = example.working(:right)
+  points = example.landmarks().sorted()
+  reach = points[points.size - 1] - points[0]
+  if reach > most_gaps_across * format.gap_at(working.result()) { return false }
 
   // Going down at a tie may only mean that someone mistook which neighbor is even.
-  belief != :chopping or hops.all(hop => rounding.position(hop.exact) != :halfway)
+  has_tie = working.hops().any(hop => rounding.position(hop.exact) == :halfway)
+  not (example.target == :chopping and has_tie)
 }
 
 fn digit_count(tiny: Tiny) -> Int {

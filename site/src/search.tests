@@ -11,10 +11,15 @@ test "the smallest tie that goes down is 9 + 8, whatever the seed" (seed: Int) {
   expect must_find(request, [], seed).question.sum.text() == "9 + 8"
 }
 
-// These sizes come from a separate enumeration of every sum of up to six digits.
+// These sizes come from a separate enumeration of every sum of up to seven digits.
 test "each belief is exposed at the smallest size that it can be" {
   smallest = Belief.all.map(belief => {
-    Form.all.map(form => find(Request { belief, form, least_digits: 2 }, [], 1).map(it => size(it)))
+    forms: List<Form> = [
+      :one_step,
+      :two_steps,
+      if belief is :ties_up | :chopping { :equal_orders } else { :better_order },
+    ]
+    forms.map(form => find(Request { belief, form, least_digits: 2 }, [], 1).map(it => size(it)))
   })
 
   expect smallest == [[2, 3, 4], [3, 4, 4], [none, 4, 4], [3, 4, 4]]
@@ -27,8 +32,10 @@ test "when the smallest examples have been used, the search moves up one size" {
 }
 
 test "a request for more digits gets that many, in the form that it names" {
-  example = must_find(Request { belief: :chopping, form: :two_orders, least_digits: 5 }, [], 3)
+  example =
+    must_find(Request { belief: :even_spacing, form: :better_order, least_digits: 5 }, [], 3)
   expect size(example) == 5 and example.question.kind == :order
+  expect example.answer_by(:right) != :choice(:neither)
 }
 
 test "seeds give different examples, and none for chopping has a tie" {
