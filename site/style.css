@@ -1,6 +1,6 @@
 @import "stet/look";
 
-@palette { color: #3b4cca; gray: warm }
+@palette { color: #3b4cca; gray: neutral }
 
 :root {
   --radius: 10px;

@@ -2,7 +2,7 @@
 
 .prompt { display: grid; gap: 0.5rem; min-height: 6rem; align-content: center; text-align: center }
 .prompt h2 { font-size: 1.25rem }
-.prompt .equation { font: 600 clamp(1.3rem, 4.5vw, 2.6rem) / 1.3 var(--mono); word-spacing: -0.2em }
+.prompt .equation { font: 600 clamp(1.5rem, 6vw, 2.6rem) / 1.3 var(--mono); word-spacing: -0.2em }
 
 .blank {
   display: inline-block;

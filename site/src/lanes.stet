@@ -31,7 +31,12 @@ view Stair(scale: Scale, hop: Hop, y: F64) {
   <line class="rounding" x1={exact} x2={kept} y1={y} y2={y + row_height}/>
   <circle class="from" cx={from} cy={y} r="3.5"/>
   <path class="exact" d="M {exact} {y - 5.5} l 5.5 5.5 l -5.5 5.5 l -5.5 -5.5 Z"/>
-  <text class="step" x={(from + exact) / 2.0} y={y - 8.0}>{hop.step.text()}</text>
+
+  middle = (from + exact) / 2.0
+
+  if scale.has_room(middle, hop.step.text()) {
+    <text class="step" x={middle} y={y - 8.0}>{hop.step.text()}</text>
+  }
 }
 
 // Where the sum would end if nothing were rounded.

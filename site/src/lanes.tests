@@ -45,3 +45,15 @@ test "both orders are drawn against the true total" {
   expect are_at(tab, ".lane .exact", [23.0, 31.0, 14.0, 30.0])
   expect tab.attribute(css(".true-total"), "x1") == tab.attribute(css(".lane.good .landing"), "cx")
 }
+
+test "a step's label goes when it's dragged to the edge, and is never cut short" {
+  tab = open_at(:result, "16 + 1.5", :chopping)
+  answer(tab, "18")
+  expect tab.texts(css(".step")) == ["+ 1.5", "+ 1.5"]
+  grip = x_of_label(tab, "16") + 0.375 * (x_of_label(tab, "18") - x_of_label(tab, "16"))
+  tab.point_at(css("#line"), grip, 100.0)
+  tab.pointer_down()
+  tab.point_at(css("#line"), 5.0, 100.0)
+  tab.pointer_up()
+  expect tab.count(css(".step")) == 0 and tab.is_visible("right: 18")
+}

@@ -81,3 +81,21 @@ test "pressing the overview moves the line there" {
   tab.pointer_up()
   expect labels(tab) == ["96", "104", "112", "120"]
 }
+
+// The test browser's wheel events never say that Ctrl is held, so zooming by wheel isn't tried
+// here.
+test "a sideways wheel pans the line, and an ordinary one is left to scroll the page" {
+  tab = open_page()
+  start = x_of_label(tab, "16")
+  tab.scroll_by(css("#line"), 0.0, -200.0)
+  expect x_of_label(tab, "16") == start
+  tab.scroll_by(css("#line"), 100.0, 0.0)
+  expect x_of_label(tab, "16").is_near(start - 100.0, 1.0)
+}
+
+test "with reduced motion, a zoom is there at once" {
+  tab = open_page()
+  tab.set_reduced_motion(true)
+  tab.click("Show all")
+  expect tab.count(css(".dot")) == 64
+}

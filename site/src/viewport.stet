@@ -103,6 +103,12 @@ pub fn Scale.labeled(self) -> List<Tiny> {
   chosen.sorted_by(it => it.code)
 }
 
+// Whether text that's centered here is wholly in sight. Part of a number would read as another.
+pub fn Scale.has_room(self, x: F64, text: Str) -> Bool {
+  half = F64(text.char_count()) * character_width / 2.0
+  half <= x <= @width - half
+}
+
 fn Scale.label_edges(self, tiny: Tiny) -> (F64, F64) {
   half = F64(numerals.decimal(tiny.eighths()).size) * character_width / 2.0
   (@x(tiny.eighths()) - half, @x(tiny.eighths()) + half)
