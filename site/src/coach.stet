@@ -49,7 +49,7 @@ pub type Standing {
 
 fn Standing.record(edit self, mark: Mark, question_number: Int) {
   claim @belief == old @belief
-  claim if mark == :matched { @is_suspect() }
+  claim if mark == :matched { @is_suspect() } else { old @is_suspect() or not @is_suspect() }
   claim if old @is_suspect() { @is_suspect() or @is_cleared() }
 
   @marks.push(mark)
@@ -70,8 +70,26 @@ pub fn Standing.status(self) -> Status {
 }
 
 pub fn standing(belief: Belief, attempts: [Attempt]) -> Standing {
+  // Nobody is suspected of a belief unless one of their answers followed it.
+  claim result.belief == belief
+  claim if result.is_suspect() { attempts.any(it => it.diagnosis() == :follows(belief)) }
+
+  // An answer that follows it is never overlooked.
+  claim if attempts.last() is some(last) and last.diagnosis() == :follows(belief) {
+    result.is_suspect()
+  }
+
   var evidence = Standing { belief }
   for index, attempt in attempts {
+    invariant evidence.belief == belief
+    invariant if evidence.is_suspect() {
+      any at in 0..index { attempts[at].diagnosis() == :follows(belief) }
+    }
+
+    invariant if index > 0 and attempts[index - 1].diagnosis() == :follows(belief) {
+      evidence.is_suspect()
+    }
+
     if attempt.mark_for(belief) is some(mark) { evidence.record(mark, index + 1) }
   }
 

@@ -42,6 +42,8 @@ pub fn Answer.can_be_given(self) -> Bool {
 // What someone who follows this method would answer, or none if their working leaves the line.
 pub fn Question.answer_by(self, method: Method) -> Answer? {
   claim never panics
+  claim if result is not none { @sum.work(method) is not none }
+  claim if result is not none and @kind == :order { @sum.reordered().work(method) is not none }
   claim if method == :right and result is some(answer) { answer.can_be_given() }
 
   written = (try @sum.work(method)).result()
@@ -95,6 +97,7 @@ pub fn Example.answer_by(self, method: Method) -> Answer {
 pub fn Example.working(self, method: Method) -> Working {
   claim never panics
 
+  prove @question.answer_by(method) == some(@answer_by(method))
   @question.sum.work(method) else panic("every method can work an example")
 }
 
@@ -102,6 +105,7 @@ pub fn Example.reordered_working(self, method: Method) -> Working {
   require @question.kind == :order
   claim never panics
 
+  prove @question.answer_by(method) == some(@answer_by(method))
   @question.sum.reordered().work(method) else panic("every method can work both orders")
 }
 
