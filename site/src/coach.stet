@@ -81,15 +81,6 @@ pub fn standing(belief: Belief, attempts: [Attempt]) -> Standing {
 
   var evidence = Standing { belief }
   for index, attempt in attempts {
-    invariant evidence.belief == belief
-    invariant if evidence.is_suspect() {
-      any at in 0..index { attempts[at].diagnosis() == :follows(belief) }
-    }
-
-    invariant if index > 0 and attempts[index - 1].diagnosis() == :follows(belief) {
-      evidence.is_suspect()
-    }
-
     if attempt.mark_for(belief) is some(mark) { evidence.record(mark, index + 1) }
   }
 

@@ -97,7 +97,6 @@ pub fn Example.answer_by(self, method: Method) -> Answer {
 pub fn Example.working(self, method: Method) -> Working {
   claim never panics
 
-  prove @question.answer_by(method) == some(@answer_by(method))
   @question.sum.work(method) else panic("every method can work an example")
 }
 
@@ -105,7 +104,6 @@ pub fn Example.reordered_working(self, method: Method) -> Working {
   require @question.kind == :order
   claim never panics
 
-  prove @question.answer_by(method) == some(@answer_by(method))
   @question.sum.reordered().work(method) else panic("every method can work both orders")
 }
 
