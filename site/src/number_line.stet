@@ -166,16 +166,20 @@ pub view NumberLine(
         />
       </div>
     </div>
-    <ul class="legend">
-      <li><i class="even"></i>"even: last bit 0"</li>
-      <li><i></i>"odd: last bit 1"</li>
-      if not routes.is_empty() {
-        <li><i class="exact"></i>"exact result, before rounding"</li>
-      }
-      if true_total is not none { <li><i class="total"></i>"true total"</li> }
-      <li class="hint">"Drag to pan. Pinch or Ctrl-scroll to zoom."</li>
-    </ul>
+    <Legend has_routes={not routes.is_empty()} has_total={true_total is not none}/>
   </div>
+}
+
+view Legend(has_routes: Bool, has_total: Bool) {
+  <ul class="legend">
+    <li><i class="even"></i>"even: last bit 0"</li>
+    <li><i></i>"odd: last bit 1"</li>
+    if has_routes {
+      <li><i class="exact"></i>"exact result, before rounding"</li>
+    }
+    if has_total { <li><i class="total"></i>"true total"</li> }
+    <li class="hint">"Drag to pan. Pinch or Ctrl-scroll to zoom."</li>
+  </ul>
 }
 
 fn ease(progress: F64) -> F64 { 1.0 - (1.0 - progress).powi(3) }
