@@ -41,3 +41,12 @@ test "clicking about at random breaks nothing" {
   tab.run_random_steps(120)
   expect tab.is_visible("Rounding in Tiny Floats")
 }
+
+test "arrowing back to an answered question leaves the focus on the tabs" {
+  tab = open_page()
+  answer(tab, "16")
+  expect tab.is_focused("Next question")
+  tab.click("Workbench")
+  tab.press("left")
+  expect tab.is_visible("Next question") and tab.is_focused("Drill")
+}

@@ -30,6 +30,7 @@ pub view Asking(example: Example, given: Answer?, on.next) {
   fn check() {
     answer = replace(edit @draft, none) else return
     session.answer(example, answer)
+    Window.focus("next")
   }
 
   <div class="asking">

@@ -16,7 +16,7 @@ pub view Verdict(example: Example, given: Answer, on.next) {
     // This takes the place of Check, so a double click or a held Enter would skip the explanation.
     <button
       class="primary"
-      autofocus
+      id="next"
       aria-describedby="verdict"
       on.keydown={if event.repeat and event.key == "Enter" { event.prevent_default() }}
       on.click={if event.click_count <= 1 { on.next() }}
