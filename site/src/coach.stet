@@ -34,14 +34,15 @@ pub table Status | label: Str {
   cleared        | "Ruled out"
 }
 
-// The evidence about one belief. `matches` counts those since it was last ruled out, and `latest`
-// is the number of the last question that gave a mark.
+// The evidence about one belief. `matches` counts those since it was last ruled out, and the last
+// two fields are question numbers.
 pub type Standing {
   pub readonly belief: Belief,
   pub readonly marks: List<Mark> = [],
   pub readonly streak: Int = 0,
   pub readonly matches: Int = 0,
-  latest: Int = 0,
+  latest_mark: Int = 0,
+  latest_match: Int = 0,
 }
   claim 0 <= @streak <= @marks.size and @matches >= 0
   claim every back in 1..=@streak { @marks[@marks.size - back] == :passed }
@@ -53,9 +54,9 @@ fn Standing.record(edit self, mark: Mark, question_number: Int) {
   claim if old @is_suspect() { @is_suspect() or @is_cleared() }
 
   @marks.push(mark)
-  @latest = question_number
+  @latest_mark = question_number
   @streak = if mark == :passed { @streak + 1 } else { 0 }
-  if mark == :matched { @matches += 1 }
+  if mark == :matched { (@matches, @latest_match) = (@matches + 1, question_number) }
   if @streak >= streak_to_clear { @matches = 0 }
 }
 
@@ -100,9 +101,14 @@ pub fn focus(all: [Standing]) -> Standing {
   claim if all.any(it => it.is_suspect()) { result.is_suspect() }
   claim if all.any(it => not it.is_cleared()) { not result.is_cleared() }
 
-  if all.filter(it => it.is_suspect()).max_by(it => it.latest) is some(suspect) { return suspect }
+  if all.filter(it => it.is_suspect()).max_by(it => it.latest_match) is some(suspect) {
+    return suspect
+  }
+
   open = all.filter(it => not it.is_cleared())
-  open.min_by(it => it.latest) else all.min_by(it => it.latest) else panic("there are no beliefs")
+  open.min_by(it => it.latest_mark)
+    else all.min_by(it => it.latest_mark)
+    else panic("there are no beliefs")
 }
 
 // After a mistake comes the simplest example there is. Each right answer then earns a longer one.

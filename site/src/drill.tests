@@ -1,5 +1,6 @@
 import ./beliefs { Belief, Method }
 import ./coach { Status }
+import ./helpers
 import ./questions { Question }
 
 // Answers as someone who follows the method would. If that answer isn't on the line, they see as
@@ -106,6 +107,32 @@ test "every request has more examples than the drill remembers" {
       }
 
       expect Set.of(found).size == memory + 1
+    }
+  }
+}
+
+test "of two suspects, the fresher is followed up first, and the other isn't forgotten" {
+  var drill = Drill()
+  play(edit drill, :mistaken(:ties_up))
+  question = Question { kind: :result, sum: helpers.sum("(16 + 1) + 1") }
+  drill.open = Example.of(question, :ties_up)
+  play(edit drill, :mistaken(:round_at_end))
+  for _ in 0..3 {
+    expect drill.example().target == :round_at_end
+    play(edit drill, :right)
+  }
+
+  expect drill.example().target == :ties_up and drill.is_follow_up()
+}
+
+test "whenever an answer follows a belief, the very next question is aimed at it" (
+  methods: List<Method>,
+) {
+  var drill = Drill()
+  for method in methods[..min(methods.size, 12)] {
+    play(edit drill, method)
+    if drill.attempts.last()?.diagnosis() is some(:follows(belief)) {
+      expect drill.example().target == belief and drill.is_follow_up()
     }
   }
 }
