@@ -110,3 +110,17 @@ test "starting over asks first, and then erases the answers" {
   tab.reload()
   expect tab.texts(css(".progress span")) == ["Question 1"] and findings(tab)[0] == "Not tried yet"
 }
+
+test "a long run of marks shows only the latest" {
+  set_time_limit(120s)
+  tab = open_page()
+  tab.focus("Number line")
+  for _ in 0..8 {
+    play(tab, chops: true)
+    go_on(tab)
+  }
+
+  play(tab)
+  expect tab.count(css(".confirmed .mark.matched")) == 6 and tab.count(css(".confirmed .mark")) == 9
+  expect tab.count(css(".confirmed .mark.passed")) == 1
+}

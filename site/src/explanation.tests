@@ -52,3 +52,14 @@ test "both orders are explained, with what the belief would make of them" {
   expect tied.texts(css(".mistake"))
     == ["Sending every tie to the larger neighbor would give 18 for order A and 20 for order B."]
 }
+
+test "the lesson is about the mistake that was made, and the picture points to what was kept" {
+  tab = open_at(:result, "(16 + 1) + 1", :round_at_end)
+  answer(tab, "20")
+  expect tab.texts(css(".lesson h3")) == ["Breaking ties upward"]
+  expect tab.has_text(css(".lesson"), "A tie goes to the neighbor whose last bit is 0.")
+  expect tab.texts(css(".lesson code")) == ["2**53 + 1 === 2**53"]
+  expect tab.count(css(".kept .point.even")) == 2 and tab.count(css(".point.even")) == 2
+  (arrow, ring) = (tab.bounding_boxes(css(".arrow"))[0], tab.bounding_boxes(css(".ring"))[0])
+  expect arrow.x.is_near(ring.x + ring.width / 2.0, 2.0)
+}

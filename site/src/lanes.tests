@@ -23,6 +23,7 @@ test "the right working and the mistaken one are drawn where their numbers are" 
   expect are_at(tab, ".lane.good .exact", [17.0, 17.0])
   expect are_at(tab, ".lane.bad .from", [16.0, 17.0])
   expect are_at(tab, ".lane.bad .exact", [17.0, 18.0])
+  expect are_at(tab, ".lane.good .rounding", [16.5, 16.5])  // Each slants from 17 back to 16.
   expect are_at(tab, ".landing", [16.0, 18.0])
 }
 

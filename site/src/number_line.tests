@@ -99,3 +99,18 @@ test "with reduced motion, a zoom is there at once" {
   tab.click("Show all")
   expect tab.count(css(".dot")) == 64
 }
+
+test "the even dots, the shading and the overview's frame are where they say" {
+  tab = open_page()
+  origin = tab.bounding_box(css("#line")).x
+  evens = tab.bounding_boxes(css(".dot.even")).map(box => box.x + box.width / 2.0 - origin)
+  marked = labels(tab).filter(label => evens.any(x => x.is_near(x_of_label(tab, label), 1.0)))
+  expect marked == ["8", "10", "12", "14", "16", "20", "24"]
+
+  shading = tab.bounding_boxes(css(".band.shaded")).last() else panic("nothing is shaded")
+  expect (shading.x - origin).is_near(x_of_label(tab, "16"), 1.0)
+
+  // The line shows 8 to 24, and the overview counts in eighths.
+  expect tab.attribute(css(".window"), "x") == "64"
+    and tab.attribute(css(".window"), "width") == "128"
+}
