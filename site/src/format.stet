@@ -43,7 +43,12 @@ pub fn Tiny.significand(self) -> Int {
   if @exponent() == 0 { @fraction() } else { values_per_exponent + @fraction() }
 }
 
-pub fn Tiny.eighths(self) -> Eighths { @significand() * gap_for(@exponent()) }
+pub fn Tiny.eighths(self) -> Eighths {
+  // As in IEEE 754, that's 1.fff times 2^(eee − 1), or just 0.fff if eee is zero.
+  claim result == if @code < 8 { @code } else { (8 + @code % 8) * (1 << (@code / 8 - 1)) }
+
+  @significand() * gap_for(@exponent())
+}
 
 // The distance in eighths between neighbors that have this exponent.
 pub table gap_for(exponent: Int) -> Int {
@@ -68,7 +73,16 @@ table exponent_at(point: Eighths) -> Int {
 }
 
 // The width of the gap that a point is in, or that starts there.
-pub fn gap_at(point: Eighths) -> Int { gap_for(exponent_at(point)) }
+pub fn gap_at(point: Eighths) -> Int {
+  claim if point < largest {
+    result == above(point + 1).eighths() - below(point).eighths()
+  }
+
+  // There's no gap above the last value, so it takes the one below.
+  claim if point == largest { result == largest - below(largest - 1).eighths() }
+
+  gap_for(exponent_at(point))
+}
 
 // The largest value that isn't above the point.
 pub fn below(point: Eighths) -> Tiny {
@@ -90,7 +104,11 @@ pub fn above(point: Eighths) -> Tiny {
 }
 
 // Whether the format can hold this point exactly.
-pub fn is_value(point: Eighths) -> Bool { below(point).eighths() == point }
+pub fn is_value(point: Eighths) -> Bool {
+  claim result == any tiny: Tiny { tiny.eighths() == point }
+
+  below(point).eighths() == point
+}
 
 // The values lie along the line in the order of their codes, and no two are in the same place.
 pub proof fn codes_are_in_order(a: Tiny, b: Tiny) {

@@ -25,6 +25,11 @@ pub fn nearest(exact: Eighths) -> Tiny {
 pub type Position = on_a_value | nearer_below | halfway | nearer_above
 
 pub fn position(exact: Eighths) -> Position {
+  spec midpoint_twice = format.below(exact).eighths() + format.above(exact).eighths()
+  claim (result == :on_a_value) == format.is_value(exact)
+  claim (result == :nearer_below) == (2 * exact < midpoint_twice)
+  claim (result == :nearer_above) == (2 * exact > midpoint_twice)
+
   down = exact - format.below(exact).eighths()
   up = format.above(exact).eighths() - exact
   if down == 0 { return :on_a_value }
@@ -47,6 +52,9 @@ pub fn half_up(exact: Eighths) -> Tiny {
 pub fn evenly_spaced(exact: Eighths, landmark: Eighths) -> Eighths {
   claim result % format.gap_at(landmark) == 0
   claim 2 * (result - exact).abs() <= format.gap_at(landmark)
+  claim if 2 * (result - exact).abs() == format.gap_at(landmark) {
+    result % (2 * format.gap_at(landmark)) == 0
+  }
 
   gap = format.gap_at(landmark)
   (count, rest) = (exact / gap, exact % gap)
