@@ -61,3 +61,15 @@ pub fn evenly_spaced(exact: Eighths, landmark: Eighths) -> Eighths {
   goes_up = 2 * rest > gap or (2 * rest == gap and count % 2 == 1)
   if goes_up { (count + 1) * gap } else { count * gap }
 }
+
+// Breaking ties upward from a point that's no lower never ends lower than rounding rightly.
+pub proof fn half_up_stays_ahead(low: Eighths, high: Eighths) {
+  require low <= high
+  claim nearest(low).eighths() <= half_up(high).eighths()
+}
+
+// With the gap that's really there, assuming even spacing is just rounding rightly.
+pub proof fn own_gap_rounds_rightly(exact: Eighths, landmark: Eighths) {
+  require format.gap_at(exact) == format.gap_at(landmark)
+  claim evenly_spaced(exact, landmark) == nearest(exact).eighths()
+}
