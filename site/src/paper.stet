@@ -3,8 +3,9 @@
 //
 // It repeats some of sums.stet on purpose. If it called those helpers, one slip would change both.
 // It does share the ways to round one number, since their own claims leave each a single answer.
-import ./beliefs { Method }
+import ./beliefs { Belief, Method }
 import ./format { Eighths }
+import ./questions { Answer, Question }
 import ./rounding
 import ./sums { Step, Sum, Working }
 
@@ -64,4 +65,28 @@ pub spec fn is_working(working: Working, sum: Sum, method: Method) -> Bool {
     and sum.second == some(second.step)
     and second.exact == after(second.from, second.step)
     and outcome(sum, method) == some(second.kept)
+}
+
+// What someone who follows the method would answer, or none if their working leaves the line.
+pub spec fn answer(question: Question, method: Method) -> Answer? {
+  a = outcome(question.sum, method) else return none
+  if question.kind == :result { return :number(a) }
+  b = outcome(swapped(question.sum), method) else return none
+  total = true_total(question.sum)
+  if (a - total).abs() < (b - total).abs() { return :choice(:as_written) }
+  if (b - total).abs() < (a - total).abs() { return :choice(:reordered) }
+  :choice(:neither)
+}
+
+// Every method has an answer, the target's is a mistake that can be clicked, and no two beliefs
+// make the same mistake.
+pub spec fn is_diagnostic(question: Question, target: Belief) -> Bool {
+  right = answer(question, :right) else return false
+  wrong = answer(question, :mistaken(target)) else return false
+  if wrong == right or (wrong is :number(point) and not format.is_value(point)) { return false }
+  every one: Belief {
+    answer(question, :mistaken(one)) is some(given) and every other: Belief {
+      given == right or other == one or answer(question, :mistaken(other)) != some(given)
+    }
+  }
 }

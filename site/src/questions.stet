@@ -3,6 +3,7 @@ import json { Json }
 import ./beliefs { Belief, Method }
 import ./format { Eighths }
 import ./numerals
+import ./paper
 import ./sums { Sum, Working }
 
 // `result` asks what a sum comes to. `order` asks whether the sum or its reordering ends closer to
@@ -41,6 +42,7 @@ pub fn Answer.can_be_given(self) -> Bool {
 
 // What someone who follows this method would answer, or none if their working leaves the line.
 pub fn Question.answer_by(self, method: Method) -> Answer? {
+  claim result == paper.answer(self, method)
   claim never panics
   claim if result is not none { @sum.work(method) is not none }
   claim if result is not none and @kind == :order { @sum.reordered().work(method) is not none }
@@ -84,17 +86,22 @@ pub type Example { pub readonly question: Question, pub readonly target: Belief 
 pub Example is Json
 
 pub fn Example.of(question: Question, target: Belief) -> Example? {
+  claim (result is not none) == paper.is_diagnostic(question, target)
+  claim if result is some(example) { example.question == question and example.target == target }
+
   if question.exposes(target) { Example { question, target } } else { none }
 }
 
 pub fn Example.answer_by(self, method: Method) -> Answer {
   claim @question.answer_by(method) == some(result)
+  claim paper.answer(@question, method) == some(result)
   claim never panics
 
   @question.answer_by(method) else panic("every method can answer an example")
 }
 
 pub fn Example.working(self, method: Method) -> Working {
+  claim paper.is_working(result, @question.sum, method)
   claim never panics
 
   @question.sum.work(method) else panic("every method can work an example")
@@ -102,6 +109,7 @@ pub fn Example.working(self, method: Method) -> Working {
 
 pub fn Example.reordered_working(self, method: Method) -> Working {
   require @question.kind == :order
+  claim paper.is_working(result, paper.swapped(@question.sum), method)
   claim never panics
 
   @question.sum.reordered().work(method) else panic("every method can work both orders")
@@ -143,4 +151,23 @@ pub proof fn examples_are_diagnostic(example: Example) {
   claim right != wrong
   claim right.can_be_given() and wrong.can_be_given()
   claim example.diagnose(wrong) == :follows(example.target)
+}
+
+// The answer that's marked is where the working that's explained ends up. So nobody is marked wrong
+// for choosing an order that they're then shown to be closer, or right for choosing the worse.
+pub proof fn marks_agree_with_workings(example: Example, method: Method) {
+  spec marked = example.answer_by(method)
+  spec total = example.question.sum.true_total()
+  spec a = example.working(method).result()
+  claim if example.question.kind == :result {
+    marked == :number(a)
+  } else {
+    spec b = example.reordered_working(method).result()
+    match marked {
+      :choice(:as_written) => (a - total).abs() < (b - total).abs()
+      :choice(:reordered) => (b - total).abs() < (a - total).abs()
+      :choice(:neither) => a == b or a + b == 2 * total
+      :number(_) => false
+    }
+  }
 }
