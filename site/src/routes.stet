@@ -1,6 +1,7 @@
 // The workings that are drawn on the line, each in a lane of its own.
 import ./beliefs { Belief }
 import ./numerals { decimal }
+import ./paper
 import ./questions { Answer, Closer, Example }
 import ./sums { Sum, Working }
 
@@ -13,12 +14,43 @@ pub fn Route.caption(self) -> Text { "{@name}: {decimal(@working.result())}" }
 // The belief that an explanation is about: the one behind the answer, or else the trap that was
 // set.
 pub fn belief_to_explain(example: Example, given: Answer) -> Belief {
+  // It's always one that gets this example wrong.
+  claim example.answer_by(:mistaken(result)) != example.answer_by(:right)
+  claim if example.diagnose(given) is :follows(_) {
+    example.answer_by(:mistaken(result)) == given
+  } else {
+    result == example.target
+  }
+
   if example.diagnose(given) is :follows(belief) { belief } else { example.target }
 }
 
 // For a result, these are the right working and the mistaken one. For an order, they're both
 // orders.
 pub fn for_answer(example: Example, given: Answer) -> List<Route> {
+  spec sum = example.question.sum
+  spec marked = example.answer_by(:right)
+  spec blamed = belief_to_explain(example, given)
+  claim result.size == 2 and paper.is_working(result[0].working, sum, :right)
+  claim if example.question.kind == :order {
+    paper.is_working(result[1].working, paper.swapped(sum), :right)
+      and result[0].name == Closer.as_written.label
+      and result[1].name == Closer.reordered.label
+  } else {
+    paper.is_working(result[1].working, sum, :mistaken(blamed))
+      and result[0].name == "right"
+      and result[1].name == blamed.nickname
+  }
+
+  // A lane is drawn as good just when it's the right answer, and as bad just when it was given.
+  claim every index, route in result {
+    spec order = if index == 0 { Closer.as_written } else { Closer.reordered }
+    spec ending = Answer.number(route.working.result())
+    (route.tone == :good) == (marked == ending or marked == :choice(order))
+      and (route.tone == :bad)
+        == (example.question.kind == :result and given == ending and given != marked)
+  }
+
   if example.question.kind == :order {
     return [
       order_route(example, :as_written, example.working(:right)),
@@ -41,6 +73,9 @@ fn order_route(example: Example, order: Closer, working: Working) -> Route {
 
 // The right working and one belief's, leaving out any that runs off the line.
 pub fn for_comparison(sum: Sum, belief: Belief) -> List<Route> {
+  claim result.get(0)?.working == sum.work(:right)
+  claim if not result.is_empty() { result.get(1)?.working == sum.work(:mistaken(belief)) }
+
   right = sum.work(:right) else return []
   var routes: List<Route> = [Route { name: "right", tone: :good, working: right }]
   if sum.work(:mistaken(belief)) is some(working) {

@@ -8,6 +8,8 @@ import ./rounding
 import ./sums { Sum }
 
 pub fn headline(example: Example, given: Answer) -> Text {
+  claim (result == "Right.") == (given == example.answer_by(:right))
+
   match example.diagnose(given) {
     :right => "Right."
     :follows(belief) => "That's what {belief.title.lower_ascii()} would give."
@@ -17,6 +19,11 @@ pub fn headline(example: Example, given: Answer) -> Text {
 
 // The right answer, in a sentence.
 pub fn outcome(example: Example) -> Text {
+  claim match example.answer_by(:right) {
+    :number(point) => result.ends_with(" {decimal(point)}.")
+    :choice(closer) => result.starts_with("{closer.label} is closer.")
+  }
+
   written = decimal(example.working(:right).result())
   if example.question.kind == :result { return "The format stores {written}." }
   reordered = decimal(example.reordered_working(:right).result())
