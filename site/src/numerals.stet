@@ -4,6 +4,8 @@ import ./format { Eighths, Tiny }
 // An eighth is 0.125, so three places are always enough. Only trailing zeros are left off. This
 // takes any number of eighths, since a sum's true total may be off either end of the line.
 pub fn decimal(eighths: Int) -> Text {
+  claim thousandths(result) == some(125 * eighths)
+
   sign = if eighths < 0 { "−" } else { "" }
   "{sign}{eighths.abs() / 8}{decimal_places(eighths.abs() % 8)}"
 }
@@ -17,6 +19,37 @@ table decimal_places(eighths: Int) -> Str {
   6    => ".75"
   7    => ".875"
   else => ""
+}
+
+// The number that someone would read in this text, counted in thousandths. It's none unless the
+// text is digits, with perhaps a minus sign before them and up to three places after them.
+pub spec fn thousandths(text: [u8]) -> Int? {
+  if text.strip_prefix("−") is some(rest) {
+    -(try unsigned_thousandths(rest))
+  } else {
+    unsigned_thousandths(text)
+  }
+}
+
+spec fn unsigned_thousandths(text: [u8]) -> Int? {
+  (whole, after_point) = text.cut('.')
+  places = after_point else return 1000 * try digits_value(whole)
+  unit = match places.size {
+    1 => 100
+    2 => 10
+    3 => 1
+    else => return none
+  }
+
+  1000 * (try digits_value(whole)) + unit * (try digits_value(places))
+}
+
+spec fn digits_value(text: [u8]) -> Int? {
+  if text.size > 0 and (every c in text { '0' <= c <= '9' }) {
+    value_of_digits(text, 10)
+  } else {
+    none
+  }
 }
 
 // A value's six bits, with a space between the exponent and the fraction.

@@ -18,6 +18,14 @@ expect decimal(-3) == "−0.375"
 expect decimal(964) == "120.5"
 expect bits(Tiny { code: 41 }) == "101 001"
 
+test "every value's six bits are written in full" {
+  for tiny in Tiny.all() {
+    text = bits(tiny)
+    expect text.size == 7 and text[3] == ' '
+    expect text.replace(" ", "").parse_digits(2) == some(tiny.code)
+  }
+}
+
 expect binary_cut(19 * 8) == ("1001", "1")
 expect binary_cut(100 * 8) == ("1100", "100")
 expect binary_cut(76) == ("1001", ".1")
@@ -29,6 +37,7 @@ test "the binary digits are exact, and those after the cut are just what doesn't
     digits = kept + rest
     (whole, places) = digits.cut('.')
     expect "{whole}{(places else "").pad_end(3, fill: '0')}".parse_digits(2) == some(point)
+    expect point < 8 or kept.replace(".", "").size == 4
     expect rest.has('1') == not format.is_value(point)
   }
 }

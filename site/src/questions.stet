@@ -26,6 +26,8 @@ pub Closer is Json
 pub Answer is Json
 
 pub fn Answer.text(self) -> Text {
+  claim if self is :number(point) { numerals.thousandths(result) == some(125 * point) }
+
   match self {
     :number(point) => numerals.decimal(point)
     :choice(closer) => closer.label

@@ -47,7 +47,12 @@ pub fn Step.change(self) -> Int {
   }
 }
 
-pub fn Step.text(self) -> Text { "{@operator.symbol} {decimal(@operand.eighths())}" }
+pub fn Step.text(self) -> Text {
+  claim result.bytes.strip_prefix(if @operator == :plus { "+ " } else { "− " }) is some(number)
+    and numerals.thousandths(number) == some(125 * @operand.eighths())
+
+  "{@operator.symbol} {decimal(@operand.eighths())}"
+}
 
 pub fn Sum.text(self) -> Text {
   opening = "{decimal(@start.eighths())} {@first.text()}"

@@ -27,6 +27,12 @@ test "a sum is written with its grouping, and reordering moves each operator wit
   expect sum("(16 + 1) − 3").reordered().text() == "(16 − 3) + 1"
 }
 
+test "a sum that's written out reads back as the same sum" (written: Sum) {
+  expect sum(written.text()) == written
+}
+
+test "a single step has no other order" { expect sum("9 − 8").reordered() == sum("9 − 8") }
+
 test "each hop starts from what the one before it kept" {
   working = sum("(16 + 3) − 0.5").work(:right) else panic("it's on the line")
   hops = working.hops().map(hop => "{decimal(hop.from)} {decimal(hop.exact)} {decimal(hop.kept)}")
