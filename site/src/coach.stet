@@ -10,7 +10,14 @@ pub const streak_to_clear = 3
 pub data Attempt { example: Example, answer: Answer }
 pub Attempt is Json
 
-pub fn Attempt.diagnosis(self) -> Diagnosis { @example.diagnose(@answer) }
+pub fn Attempt.diagnosis(self) -> Diagnosis {
+  claim (result == :right) == (@answer == @example.answer_by(:right))
+  claim every belief: Belief {
+    (result == :follows(belief)) == (result != :right and @answer == @example.answer_by(:mistaken(belief)))
+  }
+
+  @example.diagnose(@answer)
+}
 
 // What one answer says about one belief. `missed` is a wrong answer that has some other cause.
 pub type Mark = passed | matched | missed
@@ -19,6 +26,7 @@ pub type Mark = passed | matched | missed
 pub fn Attempt.mark_for(self, belief: Belief) -> Mark? {
   claim (result == some(:matched)) == (@diagnosis() == :follows(belief))
   claim (result == some(:passed)) == (@diagnosis() == :right and @example.target == belief)
+  claim (result is none) == (@example.target != belief and @diagnosis() != :follows(belief))
 
   diagnosis = @diagnosis()
   if diagnosis == :follows(belief) { return :matched }
@@ -34,6 +42,17 @@ pub table Status | label: Str {
   cleared        | "Ruled out"
 }
 
+// Whether the marks end with three right answers in a row.
+pub spec fn rule_out(marks: [Mark]) -> Bool {
+  marks.size >= 3 and every back in 1..=3 { marks[marks.size - back] == :passed }
+}
+
+// How many answers have followed the belief since it was last ruled out.
+pub spec fn open_matches(marks: [Mark]) -> Int {
+  if marks.is_empty() or rule_out(marks) { return 0 }
+  open_matches(marks[..marks.size - 1]) + Int(marks[marks.size - 1] == :matched)
+}
+
 // The evidence about one belief. `matches` counts those since it was last ruled out, and the last
 // two fields are question numbers.
 pub type Standing {
@@ -47,9 +66,12 @@ pub type Standing {
   claim 0 <= @streak <= @marks.size and @matches >= 0
   claim every back in 1..=@streak { @marks[@marks.size - back] == :passed }
   claim @matches == 0 or @streak < streak_to_clear
+  claim @streak == @marks.size or @marks[@marks.size - @streak - 1] != :passed
+  claim @matches == open_matches(@marks)
 
 fn Standing.record(edit self, mark: Mark, question_number: Int) {
   claim @belief == old @belief
+  claim @marks == old @marks + [mark]
   claim if mark == :matched { @is_suspect() } else { old @is_suspect() or not @is_suspect() }
   claim if old @is_suspect() { @is_suspect() or @is_cleared() }
 
@@ -60,10 +82,24 @@ fn Standing.record(edit self, mark: Mark, question_number: Int) {
   if @streak >= streak_to_clear { @matches = 0 }
 }
 
-pub fn Standing.is_suspect(self) -> Bool { @matches > 0 }
-pub fn Standing.is_cleared(self) -> Bool { @streak >= streak_to_clear }
+pub fn Standing.is_suspect(self) -> Bool {
+  claim result == (open_matches(@marks) > 0)
+
+  @matches > 0
+}
+
+pub fn Standing.is_cleared(self) -> Bool {
+  claim result == rule_out(@marks)
+
+  @streak >= streak_to_clear
+}
 
 pub fn Standing.status(self) -> Status {
+  claim (result == :cleared) == rule_out(@marks)
+  claim (result == :suspected) == (open_matches(@marks) == 1)
+  claim (result == :confirmed) == (open_matches(@marks) >= 2)
+  claim (result == :untested) == @marks.is_empty()
+
   if @is_cleared() { return :cleared }
   if @matches >= 2 { return :confirmed }
   if @matches == 1 { return :suspected }
@@ -71,6 +107,9 @@ pub fn Standing.status(self) -> Status {
 }
 
 pub fn standing(belief: Belief, attempts: [Attempt]) -> Standing {
+  // Every answer that bears on the belief is counted, once and in order.
+  claim result.marks == attempts.filter_map(it => it.mark_for(belief))
+
   // Nobody is suspected of a belief unless one of their answers followed it.
   claim result.belief == belief
   claim if result.is_suspect() { attempts.any(it => it.diagnosis() == :follows(belief)) }
@@ -90,6 +129,7 @@ pub fn standing(belief: Belief, attempts: [Attempt]) -> Standing {
 
 pub fn standings(attempts: [Attempt]) -> List<Standing> {
   claim result.size == Belief.all.size
+  claim every index, belief in Belief.all { result[index] == standing(belief, attempts) }
 
   Belief.all.map(belief => standing(belief, attempts))
 }
