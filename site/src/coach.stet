@@ -13,7 +13,8 @@ pub Attempt is Json
 pub fn Attempt.diagnosis(self) -> Diagnosis {
   claim (result == :right) == (@answer == @example.answer_by(:right))
   claim every belief: Belief {
-    (result == :follows(belief)) == (result != :right and @answer == @example.answer_by(:mistaken(belief)))
+    (result == :follows(belief))
+      == (result != :right and @answer == @example.answer_by(:mistaken(belief)))
   }
 
   @example.diagnose(@answer)
@@ -72,6 +73,7 @@ pub type Standing {
 fn Standing.record(edit self, mark: Mark, question_number: Int) {
   claim @belief == old @belief
   claim @marks == old @marks + [mark]
+  claim @latest_match == if mark == :matched { question_number } else { old @latest_match }
   claim if mark == :matched { @is_suspect() } else { old @is_suspect() or not @is_suspect() }
   claim if old @is_suspect() { @is_suspect() or @is_cleared() }
 
@@ -106,6 +108,15 @@ pub fn Standing.status(self) -> Status {
   if @marks.is_empty() { :untested } else { :testing }
 }
 
+// The number of the last question whose answer followed the belief, or 0 if none did.
+pub spec fn last_followed(belief: Belief, attempts: [Attempt]) -> Int {
+  claim 0 <= result <= attempts.size
+
+  last = attempts.last() else return 0
+  if last.diagnosis() == :follows(belief) { return attempts.size }
+  last_followed(belief, attempts[..attempts.size - 1])
+}
+
 pub fn standing(belief: Belief, attempts: [Attempt]) -> Standing {
   // Every answer that bears on the belief is counted, once and in order.
   claim result.marks == attempts.filter_map(it => it.mark_for(belief))
@@ -118,6 +129,8 @@ pub fn standing(belief: Belief, attempts: [Attempt]) -> Standing {
   claim if attempts.last() is some(last) and last.diagnosis() == :follows(belief) {
     result.is_suspect()
   }
+
+  claim result.latest_match == last_followed(belief, attempts)
 
   var evidence = Standing { belief }
   for index, attempt in attempts {
@@ -138,7 +151,12 @@ pub fn standings(attempts: [Attempt]) -> List<Standing> {
 // and once they're all ruled out it goes round all four for practice.
 pub fn focus(all: [Standing]) -> Standing {
   require not all.is_empty()
+  claim all.has(result)
   claim if all.any(it => it.is_suspect()) { result.is_suspect() }
+  claim every other in all {
+    if other.is_suspect() { other.latest_match <= result.latest_match }
+  }
+
   claim if all.any(it => not it.is_cleared()) { not result.is_cleared() }
 
   if all.filter(it => it.is_suspect()).max_by(it => it.latest_match) is some(suspect) {

@@ -1,5 +1,6 @@
 // A whole drill: the answers so far, and the question that's waiting for one.
 import json { Json }
+import ./beliefs { Belief }
 import ./coach { Attempt, Standing }
 import ./questions { Answer, Example }
 import ./search
@@ -53,11 +54,38 @@ pub fn Drill.answer(edit self, asked: Example, answer: Answer) {
 pub fn Drill.advance(edit self, seed: Int) {
   claim @attempts == old @attempts
   claim if old @open is none { @open is not none } else { @open == old @open }
+  claim if old @open is none and @open is some(next) {
+    is_well_aimed(next.target, @attempts) and is_fresh(next, @attempts)
+  }
 
   if @open is none { @open = next_example(@attempts, seed) }
 }
 
+// The next question is aimed at the belief that the last answer followed. Failing that, it's aimed
+// at the freshest suspect, and never at a belief that's ruled out while another isn't.
+spec fn is_well_aimed(target: Belief, attempts: [Attempt]) -> Bool {
+  aim = coach.standing(target, attempts)
+  every belief: Belief {
+    other = coach.standing(belief, attempts)
+    was_just_followed = attempts.last()?.diagnosis() == some(:follows(belief))
+    is_fresher = coach.last_followed(belief, attempts) > coach.last_followed(target, attempts)
+    (belief == target or not was_just_followed)
+      and (not other.is_suspect() or (aim.is_suspect() and not is_fresher))
+      and (other.is_cleared() or not aim.is_cleared())
+  }
+}
+
+// It isn't one of the last twenty questions.
+spec fn is_fresh(next: Example, attempts: [Attempt]) -> Bool {
+  every index in max(attempts.size - 20, 0)..attempts.size {
+    attempts[index].example.question != next.question
+  }
+}
+
 fn next_example(attempts: [Attempt], seed: Int) -> Example {
+  claim is_well_aimed(result.target, attempts)
+  claim is_fresh(result, attempts)
+
   request = coach.focus(coach.standings(attempts)).request()
   recent = attempts[max(attempts.size - memory, 0)..].map(attempt => attempt.example.question)
   search.find(request, recent, seed) else panic("every request has more examples than the memory")

@@ -27,6 +27,9 @@ pub data Request { belief: Belief, form: Form, least_digits: Int }
 // seed chooses between examples of the same size.
 pub fn find(request: Request, avoid: [Question], seed: Int) -> Example? {
   claim if result is some(example) { example.target == request.belief }
+  claim if result is some(example) {
+    example.question.kind == request.form.kind and not avoid.has(example.question)
+  }
 
   terms = Terms.shuffled(seed)
   for digits in request.least_digits..=request.form.terms * most_digits_in_a_term {
