@@ -5,7 +5,12 @@ import ./drill_screen { DrillScreen }
 import ./format_screen { FormatScreen }
 import ./history_screen { HistoryScreen }
 import ./navigation { Screen }
+import ./session
 import ./workbench_screen { WorkbenchScreen }
+
+// Answers are only erased after a yes, and nothing else on the page writes over them.
+claim before session.start_over() { dialog.confirm returned true }
+claim never uses Storage.set except [session.answer, session.advance, session.start_over]
 
 const config = site.Config { base: "./" }
 

@@ -12,6 +12,9 @@ const memory = 20
 pub type Drill { pub readonly attempts: List<Attempt>, open: Example? }
   claim @open is not none or not @attempts.is_empty()
 
+  // No answer is ever changed or taken back, even by a method that's added later.
+  claim every method { (old @attempts).is_prefix_of(@attempts) }
+
 pub Drill is Json
 
 pub fn Drill.new() -> Drill { Drill { attempts: [], open: next_example([], 0) } }
@@ -28,7 +31,11 @@ pub fn Drill.question_number(self) -> Int {
   if @open is none { @attempts.size } else { @attempts.size + 1 }
 }
 
-pub fn Drill.right_count(self) -> Int { @attempts.count(attempt => attempt.diagnosis() == :right) }
+pub fn Drill.right_count(self) -> Int {
+  claim result == @attempts.count(it => it.answer == it.example.answer_by(:right))
+
+  @attempts.count(attempt => attempt.diagnosis() == :right)
+}
 
 pub fn Drill.standings(self) -> List<Standing> { coach.standings(@attempts) }
 
@@ -45,6 +52,13 @@ pub fn Drill.answer(edit self, asked: Example, answer: Answer) {
     identical(self, old self)
   }
 
+  // What's explained next is the question that was asked, and the answer that was given to it.
+  claim if old @open == some(asked) {
+    @example() == asked
+      and @given() == some(answer)
+      and @question_number() == old @question_number()
+  }
+
   if @open != some(asked) { return }
   @attempts.push(Attempt { example: asked, answer })
   @open = none
@@ -57,6 +71,8 @@ pub fn Drill.advance(edit self, seed: Int) {
   claim if old @open is none and @open is some(next) {
     is_well_aimed(next.target, @attempts) and is_fresh(next, @attempts)
   }
+
+  claim @open == some(@example()) and @given() is none
 
   if @open is none { @open = next_example(@attempts, seed) }
 }
