@@ -111,6 +111,8 @@ pub fn Standing.status(self) -> Status {
 // The number of the last question whose answer followed the belief, or 0 if none did.
 pub spec fn last_followed(belief: Belief, attempts: [Attempt]) -> Int {
   claim 0 <= result <= attempts.size
+  claim (result > 0 and result == attempts.size)
+    == (attempts.last()?.diagnosis() == some(:follows(belief)))
 
   last = attempts.last() else return 0
   if last.diagnosis() == :follows(belief) { return attempts.size }
@@ -171,6 +173,8 @@ pub fn focus(all: [Standing]) -> Standing {
 
 // After a mistake comes the simplest example there is. Each right answer then earns a longer one.
 pub fn Standing.request(self) -> Request {
+  claim result.belief == @belief
+
   Request {
     belief: @belief,
     form: form_for(@belief, @streak % streak_to_clear),

@@ -102,7 +102,17 @@ fn next_example(attempts: [Attempt], seed: Int) -> Example {
   claim is_well_aimed(result.target, attempts)
   claim is_fresh(result, attempts)
 
-  request = coach.focus(coach.standings(attempts)).request()
+  aim = coach.focus(coach.standings(attempts))
+
+  // These steps keep the proof short, so that it isn't lost to an unrelated edit.
+  prove aim == coach.standing(aim.belief, attempts)
+  prove every belief: Belief {
+    coach.standings(attempts)[Int(belief)] == coach.standing(belief, attempts)
+  }
+
+  prove is_well_aimed(aim.belief, attempts)
+
   recent = attempts[max(attempts.size - memory, 0)..].map(attempt => attempt.example.question)
-  search.find(request, recent, seed) else panic("every request has more examples than the memory")
+  search.find(aim.request(), recent, seed)
+    else panic("every request has more examples than the memory")
 }
