@@ -136,3 +136,24 @@ test "whenever an answer follows a belief, the very next question is aimed at it
     }
   }
 }
+
+test "each right answer earns a longer example, and a mistake goes back to the shortest" {
+  var drill = Drill()
+  var asked = List<(search.Form, Int)>()
+  for method in [Method.mistaken(:ties_up), :right, :right, :mistaken(:ties_up)] {
+    play(edit drill, method)
+    request = coach.standing(:ties_up, drill.attempts).request()
+    asked.push((request.form, request.least_digits))
+  }
+
+  expect asked == [(:one_step, 2), (:two_steps, 4), (:equal_orders, 5), (:one_step, 2)]
+}
+
+test "practice goes round all four beliefs, and never asks for more than five digits" {
+  var drill = Drill()
+  for _ in 0..36 { play(edit drill, :right) }
+  for round in drill.attempts.chunks(4) { expect round.map(it => it.example.target) == Belief.all }
+
+  // "every request has more examples…" relies on this.
+  expect drill.standings().all(it => it.request().least_digits == 5)
+}

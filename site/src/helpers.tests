@@ -1,5 +1,9 @@
-// Lets tests write numbers and sums as the page shows them.
+// Lets tests write and read numbers and sums as the page shows them.
+import ./beliefs { Belief }
+import ./coach
 import ./format { Eighths, Tiny }
+import ./questions { Example }
+import ./search { Request }
 import ./sums { Operator, Step, Sum }
 
 pub fn point(text: Str) -> Eighths {
@@ -21,4 +25,21 @@ pub fn sum(text: Str) -> Sum {
 
 fn step(symbol: Str, operand: Str) -> Step {
   Step { operator: if symbol == "+" { Operator.plus } else { :minus }, operand: tiny(operand) }
+}
+
+// The numbers in some text, in eighths. It panics at one that has been shortened to something else.
+pub fn numbers_in(text: Str) -> List<Int> {
+  words = text.replace("(", " ").replace(")", " ").replace("−", "-").words().list()
+  words.filter_map(word => word.trim_chars(ascii_set(".,:?")).to_float()).map(number => {
+    if (number * 8.0).floor() != number * 8.0 { panic("{number} isn't exact") }
+    (number * 8.0).to_int() else panic("{number} is too large")
+  })
+}
+
+// An example of each form that the coach asks for, with at least this many digits.
+pub fn examples(least_digits: Int, seed: Int) -> List<Example> {
+  Belief.all.flat_map(belief => List.filled_by(coach.streak_to_clear, stage => {
+    request = Request { belief, form: coach.form_for(belief, stage), least_digits }
+    search.find(request, [], seed + stage) else panic("there's no such example")
+  }))
 }

@@ -1,3 +1,6 @@
+import ./helpers { examples }
+import ./viewport { Viewport }
+
 fn size(example: Example) -> Int {
   example.question.sum.text().bytes.count(byte => byte.is_digit())
 }
@@ -51,4 +54,32 @@ test "seeds give different examples, and none for chopping has a tie" {
   }
 
   expect seen.size >= 12
+}
+
+// Each working that the page could draw for the example, or take an answer from.
+fn workings(example: Example) -> List<sums.Working> {
+  methods = beliefs.Method.all()
+  var all = methods.map(method => example.working(method))
+  if example.question.kind == :order {
+    all.append(methods.map(method => example.reordered_working(method)))
+  }
+
+  all
+}
+
+test "the line opens on every step of every working, with its answer's gap wide enough" (seed: u8) {
+  for example in examples(2 + seed % 5, seed) {
+    home = Viewport.around(example.landmarks())
+    hops = workings(example).flat_map(working => working.hops())
+    points = hops.flat_map(hop => [hop.from, hop.exact, hop.kept]).sorted()
+    expect points.all(point => example.landmarks().has(point) and home.has(point))
+    expect points[points.size - 1] - points[0]
+      <= 24 * format.gap_at(example.working(:right).result())
+  }
+}
+
+test "when neither order is closer, that's because they give the same result" (seed: u8) {
+  request = Request { belief: :ties_up, form: :equal_orders, least_digits: 2 + seed % 5 }
+  example = must_find(request, [], seed)
+  expect example.working(:right).result() == example.reordered_working(:right).result()
 }

@@ -1,5 +1,5 @@
 import ./coach { Attempt }
-import ./helpers { point, sum }
+import ./helpers { examples, numbers_in, point, sum }
 import ./questions { Kind, Question }
 
 fn example(kind: Kind, text: Str, target: Belief) -> Example {
@@ -28,4 +28,46 @@ test "the summary names just the beliefs that were fallen for" {
   ]
   expect summary(coach.standings(falls))
     .contains("you stopped breaking ties upward, chopping and assuming even spacing.")
+}
+
+test "the reason for rounding any point gives its numbers in full, and the way that it went" {
+  for exact in 0..=format.largest {
+    (lower, upper) = (format.below(exact).eighths(), format.above(exact).eighths())
+    kept = rounding.nearest(exact).eighths()
+    words = reason(exact)
+    if lower == upper {
+      expect numbers_in(words) == [exact] and words.contains("nothing is lost")
+    } else if exact - lower == upper - exact {
+      expect numbers_in(words) == [exact, kept, 0] and words.contains("halfway")
+    } else {
+      expect numbers_in(words) == [exact, kept, lower + upper - kept]
+      expect words.ends_with(if kept > exact { "rounds up." } else { "rounds down." })
+    }
+  }
+}
+
+test "what's said of any example's mistakes is where each belief ends up" (seed: u8) {
+  for asked in examples(2 + seed % 5, seed) {
+    sum = asked.question.sum
+    for belief in Belief.all {
+      var expected = List<Int>()
+      if belief == :even_spacing {
+        expected.extend([format.gap_at(sum.largest_term()), sum.largest_term()])
+      }
+
+      a = asked.working(:mistaken(belief)).result()
+      expected.push(a)
+      if asked.question.kind == :order {
+        b = asked.reordered_working(:mistaken(belief)).result()
+        if b != a { expected.push(b) }
+      }
+
+      expect numbers_in(mistake(asked, belief)) == expected
+    }
+  }
+}
+
+test "two orders that miss by the same amount are each named with their own result" {
+  expect outcome(example(:order, "(30 − 11) + 3", :ties_up))
+    == "Neither is closer. Order A gives 24, and order B gives 20."
 }
