@@ -2,6 +2,7 @@
 import json
 import test_tabs { BrowserTab, css, open_tab, wait }
 import ./beliefs { Belief }
+import ./coach { Attempt }
 import ./helpers
 import ./questions { Example, Kind, Question }
 
@@ -47,7 +48,12 @@ pub fn open_at(kind: Kind, sum: Str, target: Belief) -> BrowserTab {
   question = Question { kind, sum: helpers.sum(sum) }
   example = Example.of(question, target) else panic("{sum} doesn't expose {target.name}")
   tab = open_page()
-  tab.store(:local, "drill", "\{\"attempts\":[],\"open\":{json.encode(example)}}")
-  wait(1s)
+  set_drill(tab, [], example)
   tab
+}
+
+// Replaces the saved drill, as another tab might.
+pub fn set_drill(tab: BrowserTab, attempts: List<Attempt>, open: Example) {
+  tab.store(:local, "drill", "\{\"attempts\":{json.encode(attempts)},\"open\":{json.encode(open)}}")
+  wait(1s)
 }

@@ -1,0 +1,128 @@
+// No claim says what a view draws. So these read the page's numbers back, on sums with long
+// decimals, and compare them with the proved workings.
+import test_tabs { BrowserTab, css }
+import ./beliefs { Method }
+import ./browsing { open_page, set_drill }
+import ./coach { Attempt }
+import ./format
+import ./helpers { examples, numbers_in, sum }
+import ./questions { Answer, Example }
+import ./sums { Sum, Working }
+
+with test_tabs
+
+fn shown(tab: BrowserTab, selector: Str) -> List<Int> {
+  tab.texts(css(selector)).flat_map(text => numbers_in(text))
+}
+
+fn terms(of: Sum) -> List<Int> {
+  var all: List<Int> = [of.start.eighths(), of.first.operand.eighths()]
+  if of.second is some(second) { all.push(second.operand.eighths()) }
+  all
+}
+
+fn expect_close_ups(tab: BrowserTab, workings: [Working]) {
+  hops = workings.flat_map(working => working.hops())
+  expect shown(tab, ".close-up h3")
+    == hops.flat_map(hop => [Int(hop.from), hop.step.operand.eighths(), hop.exact])
+
+  expect shown(tab, ".neighbor.kept .value") == hops.map(hop => Int(hop.kept))
+  rounded = hops.filter(hop => hop.exact != hop.kept)
+  expect shown(tab, ".close-up svg > text") == rounded.map(hop => Int(hop.exact))
+}
+
+// Answers from the keyboard, and checks each place where the pick is shown on the way.
+fn give(tab: BrowserTab, answer: Answer) {
+  match answer {
+    :choice(closer) => tab.click(closer.label)
+    :number(point) => {
+      tab.press_in(css("#line"), "right")
+      for _ in format.below(shown(tab, ".blank")[0]).code..format.below(point).code {
+        tab.click("Next value")
+      }
+
+      expect shown(tab, ".blank, .pin.picked text, .reading b") == [point, point, point]
+    }
+  }
+
+  tab.click("Check")
+}
+
+fn expect_result_explained(tab: BrowserTab, example: Example) {
+  (right, wrong) = (example.working(:right), example.working(:mistaken(example.target)))
+  expect shown(tab, ".equation") == terms(example.question.sum) + [right.result()]
+  expect shown(tab, ".instruction") == [wrong.result()]
+  expect shown(tab, "#verdict p") == [right.result()]
+  expect shown(tab, ".lane .flag") == [right.result(), wrong.result()]
+  expect_close_ups(tab, [right])
+}
+
+fn expect_order_explained(tab: BrowserTab, example: Example) {
+  written = example.question.sum
+  (a, b) = (example.working(:right), example.reordered_working(:right))
+  expect shown(tab, "#subject") == [written.true_total()]
+  expect shown(tab, ".orders .mono") == terms(written) + terms(written.reordered())
+  expect tab.texts(css(".orders .right span")) == [example.answer_by(:right).text()]
+  expect shown(tab, ".lane .flag") == [a.result(), b.result()]
+  expect_close_ups(tab, [a, b])
+}
+
+test "each form of question shows the numbers that it was marked by, in full" {
+  set_time_limit(240s)
+  tab = open_page()
+  for example in examples(4, 1) + examples(6, 1) {
+    set_drill(tab, [], example)
+    give(tab, example.answer_by(:mistaken(example.target)))
+    expect tab.count(css(".verdict")) == 1 and tab.count(css(".verdict.right")) == 0
+    expect tab.texts(css(".lesson h3")) == [example.target.title]
+    match example.question.kind {
+      :result => expect_result_explained(tab, example)
+      :order => expect_order_explained(tab, example)
+    }
+
+    set_drill(tab, [], example)
+    give(tab, example.answer_by(:right))
+    expect tab.count(css(".verdict.right")) == 1
+  }
+}
+
+test "the history has each answer as it was marked, and opens the one that's clicked" {
+  set_time_limit(120s)
+  attempts = examples(6, 1).map(example => {
+    Attempt { example, answer: example.answer_by(:mistaken(example.target)) }
+  })
+
+  tab = open_page()
+  set_drill(tab, attempts, attempts[0].example)
+  for index, attempt in attempts.reversed() {
+    tab.click("History")
+    (example, row) = (attempt.example, "tbody tr:nth-child({index + 1})")
+    expect tab.texts(css("{row} td"))[2..]
+      == [attempt.answer.text(), example.answer_by(:right).text(), example.target.title]
+
+    expect tab.count(css("{row} .danger")) == 1
+    tab.click(css("{row} button"))
+    expect_close_ups(tab, [example.working(:right)])
+    expect tab.texts(css(".result[aria-pressed=true] span")) == [example.target.title]
+  }
+}
+
+test "the workbench shows the longest numbers in full" {
+  set_time_limit(120s)
+  tab = open_page()
+  tab.click("Workbench")
+  for text in ["(0.125 + 1.375) + 0.375", "(112 + 1.875) − 0.625", "(0.375 + 104) − 104"] {
+    words = text.replace("(", "").replace(")", "").words().list()
+    for index, menu in [
+      "First number", "First operation", "Second number", "Second operation", "Third number",
+    ] {
+      tab.type(menu, words[index])
+    }
+
+    workings = Method.all().filter_map(method => sum(text).work(method))
+    expect shown(tab, ".result b") == workings.map(working => Int(working.result()))
+    expect shown(tab, ".result.right small") == [sum(text).true_total()]
+    expect shown(tab, ".lane .flag") == [workings[0].result(), workings[3].result()]
+    expect_close_ups(tab, workings[..1])
+  }
+}
