@@ -35,11 +35,13 @@ test "zooming in on zero shows the smallest values in full" {
   wait(1s)
   expect labels(tab) == ["0", "0.125", "0.25", "0.375", "0.5", "0.625", "0.75"]
   expect tab.is_disabled("Zoom in")
+  expect tab.texts(css(".gap")) == ["gap 0.125"]
 
   // The line follows a pick that steps out of sight.
   for _ in 0..9 { tab.press_in(css("#line"), "right") }
   wait(1s)
   expect picked(tab) == ["1.125"] and labels(tab).has("1.125")
+  expect tab.texts(css(".blank, .reading")) == ["1.125", "1.125 is 001 001"]
   tab.click("Show all")
   wait(1s)
   expect tab.count(css(".dot")) == 64
@@ -113,4 +115,29 @@ test "the even dots, the shading and the overview's frame are where they say" {
   // The line shows 8 to 24, and the overview counts in eighths.
   expect tab.attribute(css(".window"), "x") == "64"
     and tab.attribute(css(".window"), "width") == "128"
+}
+
+test "a pick's number slides inward at either end of the line, and is never cut short" {
+  tab = open_whole_line()
+  line = tab.bounding_box(css("#line"))
+  click_value(tab, "0")
+  tab.press("right")
+  expect picked(tab) == ["0.125"] and tab.bounding_box(css(".picked rect")).x >= line.x
+
+  tab.click("Workbench")
+  tab.type("First number", "104")
+  tab.click("Remove a step")
+  wait(1s)
+  expect tab.texts(css(".lane .flag")) == ["right: 120", "round at end: 120"]
+  edge = tab.bounding_box(css("#line"))
+  expect tab.bounding_boxes(css(".flag text")).all(box => box.x + box.width <= edge.x + edge.width)
+}
+
+test "the plus and minus keys zoom, unless they're meant for the browser" {
+  tab = open_whole_line()
+  for (key, span) in [("=", "480"), ("ctrl+-", "480"), ("-", "960")] {
+    tab.press_in(css("#line"), key)
+    wait(1s)
+    expect tab.attribute(css(".window"), "width") == span
+  }
 }

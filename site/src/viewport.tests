@@ -51,3 +51,19 @@ test "labels thin out where values crowd, and all come back on zooming in" {
   expect labels(Scale { viewport: Viewport.whole(), width: 352.0 }) == "0 8 16 32 48 64 80 96 112"
   expect labels(scale_of(Viewport(0.0, 6.0))) == "0 0.125 0.25 0.375 0.5 0.625 0.75"
 }
+
+test "at any zoom, a label is wholly in sight and clear of the next" (
+  from: Eighths,
+  span: Eighths,
+  extra_width: u8,
+) {
+  scale = Scale { viewport: Viewport(F64(from), F64(span)), width: 280.0 + 4.0 * F64(extra_width) }
+  var taken = 0.0
+  for value in scale.labeled() {
+    half = F64(numerals.decimal(value.eighths()).size) * character_width / 2.0
+    expect scale.x(value.eighths()) - half >= taken
+    taken = scale.x(value.eighths()) + half
+  }
+
+  expect taken <= scale.width
+}

@@ -62,3 +62,18 @@ test "the search finds a new sum that the chosen belief gets wrong" {
     expect found[index + 1] != found[0] and tab.texts(css(".close-up h3")) != before
   }
 }
+
+test "from a single step, the search only adds another for the belief that needs one" {
+  tab = open_workbench()
+  for index, belief in Belief.all {
+    if tab.is_visible("Remove a step") { tab.click("Remove a step") }
+    tab.click(css("button.result:nth-of-type({index + 1})"))
+    tab.click("Find a sum that exposes “{belief.nickname}”")
+    found = tab.texts(css(".result b"))
+    expect found[index + 1] != found[0]
+    expect tab.count(css(".close-up")) == if belief == :round_at_end { 2 } else { 1 }
+  }
+
+  tab.click("Add a step")
+  expect tab.value("Third number") == "1"
+}
