@@ -1,5 +1,6 @@
 import test_tabs { css, wait }
-import ./browsing { answer, click_value, next, open_at, open_page, picked, verdict }
+import ./browsing { answer, click_value, next, open_at, open_page, picked, set_drill, verdict }
+import ./helpers { example }
 
 with test_tabs
 
@@ -104,6 +105,23 @@ test "two tabs share one drill, and a pick in one doesn't outlive its question" 
   next(first)
   expect second.texts(css(".progress span")) == ["Question 2", "1 of 1 right"]
   expect second.is_disabled("Check")
+}
+
+test "a tab that slept through a change isn't marked on a question that it never showed" {
+  tab = open_page()
+  click_value(tab, "16")
+  set_drill(tab, [], example(:result, "16 + 1.5", :chopping), is_heard: false)
+  expect tab.texts(css(".equation")) == ["9 + 8 → 16"]
+  tab.click("Check")
+  expect tab.texts(css(".equation")) == ["16 + 1.5 → ?"]
+  expect tab.texts(css(".progress span")) == ["Question 1"]
+}
+
+test "a pick doesn't carry over to another kind of question about the same sum" {
+  tab = open_at(:result, "(7 + 16) + 7", :round_at_end)
+  click_value(tab, "30")
+  set_drill(tab, [], example(:order, "(7 + 16) + 7", :round_at_end))
+  expect tab.count(css(".orders")) == 1 and tab.is_disabled("Check")
 }
 
 test "a damaged save starts a fresh drill" {

@@ -4,7 +4,7 @@ import test_tabs { BrowserTab, css, open_tab, wait }
 import ./beliefs { Belief }
 import ./coach { Attempt }
 import ./helpers
-import ./questions { Example, Kind, Question }
+import ./questions { Example, Kind }
 
 // Opens the page, and lets the line finish zooming in. Few frames keep the tests quick.
 pub fn open_page() -> BrowserTab {
@@ -45,15 +45,14 @@ pub fn verdict(tab: BrowserTab) -> List<Text> { tab.texts(css("#verdict > *")) }
 
 // Opens a saved drill whose first question is this one.
 pub fn open_at(kind: Kind, sum: Str, target: Belief) -> BrowserTab {
-  question = Question { kind, sum: helpers.sum(sum) }
-  example = Example.of(question, target) else panic("{sum} doesn't expose {target.name}")
   tab = open_page()
-  set_drill(tab, [], example)
+  set_drill(tab, [], helpers.example(kind, sum, target))
   tab
 }
 
 // Replaces the saved drill, as another tab might.
-pub fn set_drill(tab: BrowserTab, attempts: List<Attempt>, open: Example) {
-  tab.store(:local, "drill", "\{\"attempts\":{json.encode(attempts)},\"open\":{json.encode(open)}}")
+pub fn set_drill(tab: BrowserTab, attempts: List<Attempt>, open: Example, is_heard: Bool = true) {
+  saved = "\{\"attempts\":{json.encode(attempts)},\"open\":{json.encode(open)}}"
+  tab.store(:local, "drill", saved, is_heard: is_heard)
   wait(1s)
 }

@@ -37,7 +37,7 @@ pub view DrillScreen() {
         </p>
       }
       <Asking
-        key="{@number} {@example.question.sum.text()}"
+        key="{@number} {@example.question.kind.name} {@example.question.sum.text()}"
         example={@example}
         given={session.current.given()}
         on.next={go_on()}

@@ -2,7 +2,7 @@
 import ./beliefs { Belief }
 import ./coach
 import ./format { Eighths, Tiny }
-import ./questions { Example }
+import ./questions { Example, Kind, Question }
 import ./search { Request }
 import ./sums { Operator, Step, Sum }
 
@@ -34,6 +34,10 @@ pub fn numbers_in(text: Str) -> List<Int> {
     if (number * 8.0).floor() != number * 8.0 { panic("{number} isn't exact") }
     (number * 8.0).to_int() else panic("{number} is too large")
   })
+}
+
+pub fn example(kind: Kind, text: Str, target: Belief) -> Example {
+  Example.of(Question { kind, sum: sum(text) }, target) else panic("{text} isn't an example")
 }
 
 // An example of each form that the coach asks for, with at least this many digits.

@@ -1,10 +1,5 @@
 import ./coach { Attempt }
-import ./helpers { examples, numbers_in, point, sum }
-import ./questions { Kind, Question }
-
-fn example(kind: Kind, text: Str, target: Belief) -> Example {
-  Example.of(Question { kind, sum: sum(text) }, target) else panic("{text} isn't an example")
-}
+import ./helpers { example, examples, numbers_in, point }
 
 fn fall_for(text: Str, belief: Belief) -> Attempt {
   asked = example(:result, text, belief)
