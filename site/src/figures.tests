@@ -70,7 +70,10 @@ fn expect_order_explained(tab: BrowserTab, example: Example) {
 test "each form of question shows the numbers that it was marked by, in full" {
   set_time_limit(240s)
   tab = open_page()
-  for example in examples(4, 1) + examples(6, 1) {
+
+  // In the search's examples, even spacing happens to work order B rightly. In this one it doesn't.
+  uneven = helpers.example(:order, "(18 − 5.5) − 3", :even_spacing)
+  for example in examples(4, 1) + examples(6, 1) + [uneven] {
     set_drill(tab, [], example)
     give(tab, example.answer_by(:mistaken(example.target)))
     expect tab.count(css(".verdict")) == 1 and tab.count(css(".verdict.right")) == 0
