@@ -42,7 +42,7 @@ pub fn for_answer(example: Example, given: Answer) -> List<Route> {
       and result[1].name == blamed.nickname
   }
 
-  // A lane is drawn as good just when it's the right answer, and as bad just when it was given.
+  // A lane is good just when it's the right answer, and bad just when it's the wrong number given.
   claim every index, route in result {
     spec order = if index == 0 { Closer.as_written } else { Closer.reordered }
     spec ending = Answer.number(route.working.result())
