@@ -95,6 +95,17 @@ test "someone who's stuck isn't asked a question that they've seen lately" {
   }
 }
 
+test "a sum that was just explained doesn't come back as the other order, or on its own" {
+  explained = helpers.example(:order, "(72 − 7) − 4", :round_at_end)
+  for seed in 0..200 {
+    var drill = Drill { attempts: [], open: explained }
+    for method in [Method.mistaken(:round_at_end), :right] {
+      play(edit drill, method, seed)
+      expect drill.example().question.sum.text() is not "(72 − 7) − 4" | "(72 − 4) − 7"
+    }
+  }
+}
+
 // A larger `least_digits` only leaves fewer examples, so this covers every request of the coach's.
 test "every request has more examples than the drill remembers" {
   for belief in Belief.all {
