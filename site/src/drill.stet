@@ -2,6 +2,7 @@
 import json { Json }
 import ./beliefs { Belief }
 import ./coach { Attempt, Standing }
+import ./paper
 import ./questions { Answer, Example }
 import ./search
 
@@ -91,10 +92,12 @@ spec fn is_well_aimed(target: Belief, attempts: [Attempt]) -> Bool {
   }
 }
 
-// It isn't one of the last twenty questions.
+// None of the last twenty questions, of either kind, was about this sum in either order. Their
+// explanations would have given its answer away.
 spec fn is_fresh(next: Example, attempts: [Attempt]) -> Bool {
   every index in max(attempts.size - 20, 0)..attempts.size {
-    attempts[index].example.question != next.question
+    seen = attempts[index].example.question.sum
+    seen != next.question.sum and seen != paper.swapped(next.question.sum)
   }
 }
 
