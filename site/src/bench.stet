@@ -1,7 +1,6 @@
 // What's on the workbench: a sum, and the belief that it's being compared with.
 import ./beliefs { Belief }
 import ./format { Tiny }
-import ./questions { Question }
 import ./search { Request }
 import ./sums { Step, Sum }
 
@@ -29,6 +28,6 @@ pub fn find_example() {
   }
 
   request = Request { belief: @belief, form, least_digits: 4 }
-  found = search.find(request, [Question { kind: :result, sum: @sum }], Random.below(1_000_000_000))
+  found = search.find(request, [@sum], Random.below(1_000_000_000))
   @sum = found?.question.sum else panic("every belief has many examples")
 }

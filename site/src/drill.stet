@@ -6,7 +6,7 @@ import ./paper
 import ./questions { Answer, Example }
 import ./search
 
-// A question isn't asked again until this many others have been.
+// A sum isn't asked about again until this many others have been.
 const memory = 20
 
 // While `open` is none, the latest attempt is being explained.
@@ -115,7 +115,7 @@ fn next_example(attempts: [Attempt], seed: Int) -> Example {
 
   prove is_well_aimed(aim.belief, attempts)
 
-  recent = attempts[max(attempts.size - memory, 0)..].map(attempt => attempt.example.question)
+  recent = attempts[max(attempts.size - memory, 0)..].map(attempt => attempt.example.question.sum)
   search.find(aim.request(), recent, seed)
     else panic("every request has more examples than the memory")
 }

@@ -2,6 +2,7 @@ import ./beliefs { Belief, Method }
 import ./coach { Status }
 import ./helpers
 import ./questions { Question }
+import ./sums { Sum }
 
 // Answers as someone who follows the method would. If that answer isn't on the line, they see as
 // much and get it right.
@@ -107,14 +108,15 @@ test "a sum that was just explained doesn't come back as the other order, or on 
 }
 
 // A larger `least_digits` only leaves fewer examples, so this covers every request of the coach's.
+// None of those found is another reordered, so a recent question can only rule out one of them.
 test "every request has more examples than the drill remembers" {
   for belief in Belief.all {
     for stage in 0..coach.streak_to_clear {
       form = coach.form_for(belief, stage)
-      var found = List<Question>()
+      var found = List<Sum>()
       for seed in 0..=memory {
         example = search.find(search.Request { belief, form, least_digits: 5 }, found, seed)
-        if example is some(fresh) { found.push(fresh.question) }
+        if example is some(fresh) { found.push(fresh.question.sum) }
       }
 
       expect Set.of(found).size == memory + 1

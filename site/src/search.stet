@@ -23,12 +23,14 @@ pub table Form | kind: Kind | terms: Int {
 
 pub data Request { belief: Belief, form: Form, least_digits: Int }
 
-// Returns one of the smallest examples that fit the request and aren't among those to avoid. The
-// seed chooses between examples of the same size.
-pub fn find(request: Request, avoid: [Question], seed: Int) -> Example? {
+// Returns one of the smallest examples that fit the request, and whose sum isn't one to avoid, in
+// either order. The seed chooses between examples of the same size.
+pub fn find(request: Request, avoid: [Sum], seed: Int) -> Example? {
   claim if result is some(example) { example.target == request.belief }
   claim if result is some(example) {
-    example.question.kind == request.form.kind and not avoid.has(example.question)
+    example.question.kind == request.form.kind
+      and not avoid.has(example.question.sum)
+      and not avoid.has(example.question.sum.reordered())
   }
 
   terms = Terms.shuffled(seed)
@@ -42,9 +44,10 @@ pub fn find(request: Request, avoid: [Question], seed: Int) -> Example? {
   none
 }
 
-fn fits(request: Request, sum: Sum, avoid: [Question]) -> Bool {
+fn fits(request: Request, sum: Sum, avoid: [Sum]) -> Bool {
   example = Example.of(Question { kind: request.form.kind, sum }, request.belief) else return false
-  has_form(example, request.form) and is_fair(example) and not avoid.has(example.question)
+  is_new = not avoid.has(sum) and not avoid.has(sum.reordered())
+  is_new and has_form(example, request.form) and is_fair(example)
 }
 
 fn has_form(example: Example, form: Form) -> Bool {

@@ -5,7 +5,7 @@ fn size(example: Example) -> Int {
   example.question.sum.text().bytes.count(byte => byte.is_digit())
 }
 
-fn must_find(request: Request, avoid: [Question], seed: Int) -> Example {
+fn must_find(request: Request, avoid: [Sum], seed: Int) -> Example {
   find(request, avoid, seed) else panic("no example was found")
 }
 
@@ -31,7 +31,7 @@ test "each belief is exposed at the smallest size that it can be" {
 test "when the smallest examples have been used, the search moves up one size" {
   request = Request { belief: :ties_up, form: :one_step, least_digits: 2 }
   first = must_find(request, [], 7)
-  expect size(must_find(request, [first.question], 7)) == 3
+  expect size(must_find(request, [first.question.sum], 7)) == 3
 }
 
 test "a request for more digits gets that many, in the form that it names" {
