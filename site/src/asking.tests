@@ -130,3 +130,18 @@ test "a damaged save starts a fresh drill" {
   tab.reload()
   expect tab.texts(css(".equation")) == ["9 + 8 → ?"]
 }
+
+test "when one saved example is no longer valid, the page says that the answers couldn't be read" {
+  tab = open_page()
+  answer(tab, "18")
+  saved = tab.stored(:local, "drill") else panic("nothing was saved")
+  tab.store(:local, "drill", saved.replace("ties_up", "chopping"))  // Chopping gets 9 + 8 right.
+  tab.reload()
+  expect tab.texts(css(".progress span")) == ["Question 1"]
+  expect tab.texts(css(".unreadable"))
+    == ["Your saved answers couldn't be read, so this is a new drill."]
+
+  wait(1s)
+  answer(tab, "16")
+  expect verdict(tab)[0] == "Right." and tab.count(css(".unreadable")) == 0
+}
