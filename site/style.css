@@ -33,6 +33,7 @@ html, body { background: var(--paper); color: var(--ink) }
 .masthead { display: flex; flex-wrap: wrap; align-items: end; justify-content: space-between; gap: 0.5rem 2rem }
 .masthead [role="tablist"] { max-width: 100% }
 .page > [role="tabpanel"] { margin: 0; padding: 0 }
+.page > .alert { margin: 0 }
 .masthead h1 { font-size: 1.6rem; letter-spacing: -0.02em; margin: 0 }
 .masthead p { color: var(--faint); margin: 0.15rem 0 0 }
 

@@ -31,6 +31,11 @@ view Page() {
         view label(screen) { {screen.title} }
       </tabs.Tabs>
     </header>
+    if session.has_lost_answers {
+      <p class="alert warning unreadable" role="status">
+        "Your saved answers couldn't be read, so this is a new drill."
+      </p>
+    }
     <tabs.Panel id="screens">
       match navigation.screen {
         :drill => <DrillScreen/>

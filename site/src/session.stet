@@ -8,6 +8,10 @@ live saved = storage.slot("drill", Drill())
 pub live current = @saved.value
 pub live standings = @current.standings()
 
+// Whether a new drill is standing in for a damaged save, which lasts until the new one is saved. A
+// tab that read the save before it was damaged still has the answers.
+pub live has_lost_answers = @saved.is_unreadable and @saved.found is none
+
 pub fn answer(asked: Example, given: Answer) { @saved.change(it => it.answer(asked, given)) }
 
 pub fn advance() {

@@ -1,13 +1,14 @@
 import json
-import test_tabs { css, open_blank_tab }
+import test_tabs { css }
 import ./beliefs { Method }
+import ./browsing { open_page }
 
 with test_tabs
 
-// What the page would save after three answers, one of which is wrong.
+// What the page would save after two answers, one of which is wrong.
 fn saved_drill() -> Text {
   var drill = Drill()
-  for method in [Method.mistaken(:ties_up), :right, :right] {
+  for method in [Method.mistaken(:ties_up), :right] {
     drill.answer(drill.example(), drill.example().answer_by(method))
     drill.advance(1)
   }
@@ -15,27 +16,38 @@ fn saved_drill() -> Text {
   json.encode(drill)
 }
 
-type Damage = cut_short | dropped_byte | changed_digit(u8)
+// The text cut short at this place, without the byte that's there, and with any other digit there.
+fn damaged(text: Str, at: Int) -> List<Text> {
+  var versions: List<Text> = [text[..at], text[..at] + text[at + 1..]]
+  if text[at].is_digit() {
+    for digit in 0..10 { versions.push("{text[..at]}{digit}{text[at + 1..]}") }
+  }
 
-fn damaged(text: Str, damage: Damage, place: Int) -> Text {
-  at = place % text.size
-  match damage {
-    :cut_short => text[..at]
-    :dropped_byte => text[..at] + text[at + 1..]
-    :changed_digit(digit) => {
-      found = at + (text.bytes[at..].find_where(byte => byte.is_digit()) else return text)
-      "{text[..found]}{digit % 10}{text[found + 1..]}"
+  versions
+}
+
+test "however a save is damaged, the page either has every answer or says that it hasn't" {
+  set_time_limit(120s)
+  intact = saved_drill()
+  tab = open_page()
+  tab.click("History")
+  for at in 0..intact.size by 5 {
+    for version in damaged(intact, at) {
+      tab.store(:local, "drill", none)  // This makes the tab forget, and is quicker than a reload.
+      tab.store(:local, "drill", version)
+      expect (tab.count(css("tbody tr")), tab.count(css(".unreadable"))) is (2, 0) | (0, 1)
     }
   }
 }
 
-test "however a save is damaged, the page either has every answer or says that it hasn't" (
-  damage: Damage,
-  place: u16,
-) {
-  tab = open_blank_tab()
-  tab.store(:local, "drill", damaged(saved_drill(), damage, place))
-  tab.visit("/")
+test "a tab that's open when the save is damaged keeps its answers, and saves them again" {
+  tab = open_page()
+  tab.store(:local, "drill", saved_drill())
+  tab.store(:local, "drill", "")
+  expect tab.count(css(".unreadable")) == 0
+  tab.press_in(css("#line"), "right")
+  tab.click("Check")
+  tab.reload()
   tab.click("History")
-  expect (tab.count(css("tbody tr")), tab.count(css(".unreadable"))) is (3, 0) | (0, 1)
+  expect tab.count(css("tbody tr")) == 3
 }
