@@ -1,5 +1,7 @@
 import test_tabs { css }
-import ./browsing { answer, next, open_at, open_page }
+import ./browsing { answer, next, open_at, open_page, set_drill }
+import ./coach { Attempt }
+import ./helpers { examples }
 
 with test_tabs
 
@@ -22,4 +24,14 @@ test "answers are listed newest first, and one opens on the workbench with its b
   ]
   tab.click("9 + 8")
   expect tab.texts(css(".lane .flag")) == ["right: 16", "ties up: 18"]
+}
+
+test "a sum from far down the history is in sight when it opens on the workbench" {
+  attempts = examples(4, 1).map(example => Attempt { example, answer: example.answer_by(:right) })
+  tab = open_page()
+  tab.resize(375, 700)
+  set_drill(tab, attempts, attempts[0].example)
+  tab.click("History")
+  tab.click(css("tbody tr:last-child button"))
+  expect tab.bounding_box(css(".terms")).y >= 0.0
 }
