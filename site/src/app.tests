@@ -1,5 +1,7 @@
 import test_tabs { css, wait }
-import ./browsing { answer, next, open_at, open_page, verdict }
+import ./browsing { answer, next, open_at, open_page, set_drill, verdict }
+import ./coach { Attempt }
+import ./helpers { examples }
 
 with test_tabs
 
@@ -23,6 +25,29 @@ test "on a short screen, the next question is scrolled back into view" {
   answer(tab, "18")
   next(tab)
   expect tab.bounding_box(css(".equation")).y >= 0.0
+}
+
+// The tabs are left out, since they're only in reach while the top of the page is in sight.
+type Move = next_question | start_over | open_from_history
+
+test "whatever puts up a new question or sum brings it into sight, on any screen" {
+  set_time_limit(120s)
+  move = each(Move.next_question, Move.start_over, Move.open_from_history)
+  (width, height) = each((375, 700), (700, 340), (1280, 500))
+  attempts = examples(4, 1).map(example => Attempt { example, answer: example.answer_by(:right) })
+  tab = open_page()
+  tab.resize(width, height)
+  set_drill(tab, attempts, attempts[0].example)
+  steps: List<Text> = match move {
+    :next_question => [css("#line"), "Check", "Next question"]
+    :start_over => ["Start over", "Erase them"]
+    :open_from_history => ["History", css("tbody tr:last-child button")]
+  }
+
+  for step in steps { tab.click(step) }
+  wait(1s)
+  subject = tab.bounding_box(css("#subject"))
+  expect subject.y >= 0.0 and subject.y + subject.height <= F64(height)
 }
 
 test "the drill goes on when the browser can't save it" {
