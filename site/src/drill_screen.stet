@@ -68,7 +68,9 @@ view StartOver() {
       is_destructive: true,
     )
 
-    if is_sure { session.start_over() }
+    if not is_sure { return }
+    session.start_over()
+    Window.scroll_into_view("progress")
   }
 
   <button class="ghost small" on.click={confirm()}>

@@ -33,6 +33,7 @@ fn open_on_workbench(number: Int) {
   bench.set_sum(attempt.example.question.sum)
   bench.compare_with(routes.belief_to_explain(attempt.example, attempt.answer))
   navigation.show(:workbench)
+  Window.scroll_into_view("subject")
 }
 
 pub view HistoryScreen() {
