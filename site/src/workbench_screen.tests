@@ -77,3 +77,9 @@ test "from a single step, the search only adds another for the belief that needs
   tab.click("Add a step")
   expect tab.value("Third number") == "1"
 }
+
+test "on the narrowest phone, the search's button stays on its sheet" {
+  tab = open_workbench()
+  tab.resize(320, 700)
+  expect tab.bounding_box(css(".tools button:last-child")).x >= tab.bounding_box(css(".sheet")).x
+}
