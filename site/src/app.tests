@@ -1,4 +1,4 @@
-import test_tabs { css, wait }
+import test_tabs { BrowserTab, css, wait }
 import ./browsing { answer, next, open_at, open_page, set_drill, verdict }
 import ./coach { Attempt }
 import ./helpers { examples }
@@ -15,6 +15,40 @@ test "every screen fits a phone" {
     tab.click(screen.title)
     wait(1s)
     expect not tab.overflows_horizontally(css("html"))
+  }
+}
+
+// What's drawn inside a picture is left out, since it's clipped there.
+fn expect_on_sheet(tab: BrowserTab) {
+  wait(1s)
+  sheet = tab.bounding_box(css(".sheet"))
+  for box in tab.bounding_boxes(css(".sheet :is(h2, h3, p, code, button, select, label, svg)")) {
+    expect box.x >= sheet.x and box.x + box.width <= sheet.x + sheet.width
+  }
+}
+
+test "on the narrowest phone, nothing sticks out of its sheet" {
+  set_time_limit(120s)
+  tab = open_page()
+  tab.resize(320, 700)
+  for example in examples(6, 1) {
+    set_drill(tab, [], example)
+    if example.question.kind == :order { tab.click("Neither") } else { tab.click(css("#line")) }
+    expect_on_sheet(tab)
+    tab.click("Check")
+    expect_on_sheet(tab)
+  }
+
+  for screen in Screen.all {
+    tab.click(screen.title)
+    expect_on_sheet(tab)
+  }
+
+  tab.click("Workbench")
+  for menu in ["First number", "Second number", "Third number"] { tab.type(menu, "1.875") }
+  for belief in 1..=4 {
+    tab.click(css("button.result:nth-of-type({belief})"))
+    expect_on_sheet(tab)
   }
 }
 
