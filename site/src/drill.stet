@@ -38,7 +38,13 @@ pub fn Drill.right_count(self) -> Int {
   @attempts.count(attempt => attempt.diagnosis() == :right)
 }
 
-pub fn Drill.standings(self) -> List<Standing> { coach.standings(@attempts) }
+pub fn Drill.standings(self) -> List<Standing> {
+  // However long the drill has run, each belief is judged on all of its answers.
+  claim result.size == Belief.all.size
+  claim every index, belief in Belief.all { result[index] == coach.standing(belief, @attempts) }
+
+  coach.standings(@attempts)
+}
 
 // Whether this question was chosen because its target was under suspicion.
 pub fn Drill.is_follow_up(self) -> Bool {

@@ -1,7 +1,9 @@
 import json
 import test_tabs { css }
 import ./beliefs { Method }
-import ./browsing { open_page }
+import ./browsing { next, open_page, set_drill }
+import ./coach { Attempt }
+import ./helpers { example }
 
 with test_tabs
 
@@ -50,4 +52,18 @@ test "a tab that's open when the save is damaged keeps its answers, and saves th
   tab.reload()
   tab.click("History")
   expect tab.count(css("tbody tr")) == 3
+}
+
+test "answering, moving on and reloading lose nothing from a long drill" {
+  tie = example(:result, "9 + 8", :ties_up)
+  other = example(:result, "16 + 1.5", :chopping)
+  first = Attempt { example: tie, answer: tie.answer_by(:mistaken(:ties_up)) }
+  rest = List.filled(1000, Attempt { example: other, answer: other.answer_by(:right) })
+  tab = open_page()
+  set_drill(tab, [first] + rest, other)
+  browsing.answer(tab, "18")
+  next(tab)
+  tab.reload()
+  expect tab.texts(css(".progress span")) == ["Question 1003", "1001 of 1002 right"]
+  expect tab.texts(css(".finding")) == ["Suspected", "Ruled out", "Not tried yet", "Not tried yet"]
 }

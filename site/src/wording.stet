@@ -10,6 +10,11 @@ import ./sums { Sum }
 pub fn headline(example: Example, given: Answer) -> Text {
   claim (result == "Right.") == (given == example.answer_by(:right))
 
+  // It names the belief that the answer followed, which may not be the one that was aimed at.
+  claim if example.diagnose(given) is :follows(belief) {
+    result.ends_with(" {belief.title.lower_ascii()} would give.")
+  }
+
   match example.diagnose(given) {
     :right => "Right."
     :follows(belief) => "That's what {belief.title.lower_ascii()} would give."
