@@ -1,5 +1,5 @@
 import json
-import test_tabs { css }
+import test_tabs { css, wait }
 import ./beliefs { Method }
 import ./browsing { next, open_page, set_drill }
 import ./coach { Attempt }
@@ -66,4 +66,31 @@ test "answering, moving on and reloading lose nothing from a long drill" {
   tab.reload()
   expect tab.texts(css(".progress span")) == ["Question 1003", "1001 of 1002 right"]
   expect tab.texts(css(".finding")) == ["Suspected", "Ruled out", "Not tried yet", "Not tried yet"]
+}
+
+// These were saved when no question about chopping had a tie. They answer 9 + 8 rightly, chop
+// 52 + 3, and then get 30 + 9 and (28 + 7) − 6 right.
+const early_attempts = [
+  `{"example":{"question":{"kind":"result","sum":{"start":{"code":33},"first":{"operator":"plus","operand":{"code":32}}}},"target":"ties_up"},"answer":{"number":128}}`,
+  `{"example":{"question":{"kind":"result","sum":{"start":{"code":53},"first":{"operator":"plus","operand":{"code":20}}}},"target":"chopping"},"answer":{"number":416}}`,
+  `{"example":{"question":{"kind":"result","sum":{"start":{"code":47},"first":{"operator":"plus","operand":{"code":33}}}},"target":"chopping"},"answer":{"number":320}}`,
+  `{"example":{"question":{"kind":"result","sum":{"start":{"code":46},"first":{"operator":"plus","operand":{"code":30}},"second":{"operator":"minus","operand":{"code":28}}}},"target":"chopping"},"answer":{"number":240}}`,
+]
+
+const early_question = `{"question":{"kind":"result","sum":{"start":{"code":53},"first":{"operator":"plus","operand":{"code":17}}}},"target":"chopping"}`
+
+test "an early save keeps its answers and its question, and three sums with no tie still count" {
+  tab = open_page()
+  early = "\{\"attempts\":[{early_attempts.join(",")}],\"open\":{early_question}}"
+  tab.store(:local, "drill", early)
+  tab.reload()
+  wait(1s)
+  expect tab.texts(css(".equation")) == ["52 + 2.25 → ?"]
+  expect tab.texts(css(".finding")) == ["Checking", "Suspected", "Not tried yet", "Not tried yet"]
+  browsing.answer(tab, "56")
+  next(tab)
+  tab.reload()
+  expect tab.texts(css(".finding")) == ["Checking", "Ruled out", "Not tried yet", "Not tried yet"]
+  tab.click("History")
+  expect tab.texts(css("tbody td:nth-child(3)")) == ["56", "30", "40", "52", "16"]
 }
