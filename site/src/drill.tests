@@ -1,5 +1,6 @@
 import ./beliefs { Belief, Method }
 import ./coach { Status }
+import ./format { Tiny }
 import ./helpers
 import ./questions { Question }
 import ./sums { Sum }
@@ -169,4 +170,38 @@ test "practice goes round all four beliefs, and never asks for more than five di
 
   // "every request has more examples…" relies on this.
   expect drill.standings().all(it => it.request().least_digits == 5)
+}
+
+fn nearest_or_lower(exact: Int) -> Int {
+  values = Tiny.all().map(it => Int(it.eighths()))
+  values.min_by(value => ((value - exact).abs(), value)) else panic("there are no values")
+}
+
+// Where someone ends up who sends every tie to the lower neighbor, and is otherwise right.
+fn going_down(sum: Sum) -> Int {
+  middle = nearest_or_lower(sum.start.eighths() + sum.first.change())
+  nearest_or_lower(middle + (sum.second?.change() else 0))
+}
+
+fn play_going_down(edit drill: Drill, seed: Int) {
+  example = drill.example()
+  sum = example.question.sum
+  miss = (going_down(sum) - sum.true_total()).abs()
+  other_miss = (going_down(sum.reordered()) - sum.true_total()).abs()
+  answer: Answer = match example.question.kind {
+    :result => :number(going_down(sum))
+    :order if miss == other_miss => :choice(:neither)
+    :order => :choice(if miss < other_miss { :as_written } else { :reordered })
+  }
+
+  drill.answer(example, answer)
+  drill.advance(seed)
+}
+
+test "someone who always breaks ties downward doesn't have all four ruled out" {
+  var drill = Drill()
+  for seed in 0..30 {
+    play_going_down(edit drill, seed)
+    expect statuses(drill) != [:cleared, :cleared, :cleared, :cleared]
+  }
 }
