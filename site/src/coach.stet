@@ -119,6 +119,18 @@ pub spec fn last_followed(belief: Belief, attempts: [Attempt]) -> Int {
   last_followed(belief, attempts[..attempts.size - 1])
 }
 
+// The right answers in a row that the belief's marks end with, oldest first.
+pub spec fn streak_of(belief: Belief, attempts: [Attempt]) -> [Attempt] {
+  claim every attempt in result {
+    attempts.has(attempt) and attempt.mark_for(belief) == some(:passed)
+  }
+
+  last = attempts.last() else return []
+  earlier = streak_of(belief, attempts[..attempts.size - 1])
+  mark = last.mark_for(belief) else return earlier
+  if mark == :passed { earlier + [last] } else { [] }
+}
+
 pub fn standing(belief: Belief, attempts: [Attempt]) -> Standing {
   // Every answer that bears on the belief is counted, once and in order.
   claim result.marks == attempts.filter_map(it => it.mark_for(belief))
@@ -133,6 +145,7 @@ pub fn standing(belief: Belief, attempts: [Attempt]) -> Standing {
   }
 
   claim result.latest_match == last_followed(belief, attempts)
+  claim result.streak == streak_of(belief, attempts).size
 
   var evidence = Standing { belief }
   for index, attempt in attempts {

@@ -5,6 +5,7 @@ import ./coach { Attempt, Standing }
 import ./paper
 import ./questions { Answer, Example }
 import ./search
+import ./ties
 
 // A sum isn't asked about again until this many others have been.
 const memory = 20
@@ -15,10 +16,23 @@ pub type Drill { pub readonly attempts: List<Attempt>, open: Example? }
 
   // No answer is ever changed or taken back, even by a method that's added later.
   claim every method { (old @attempts).is_prefix_of(@attempts) }
+  claim every method {
+    if (old self).tests_ties() { @tests_ties() }
+  }
 
 pub Drill is Json
 
-pub fn Drill.new() -> Drill { Drill { attempts: [], open: next_example([], 0) } }
+// Whether its questions about chopping have all been as ties.stet requires. A saved drill's may not
+// have been, and it still has to load, so this isn't claimed of every Drill.
+spec fn Drill.tests_ties(self) -> Bool {
+  ties.were_all_due(@attempts) and if @open is some(next) { ties.is_due(next, @attempts) }
+}
+
+pub fn Drill.new() -> Drill {
+  claim result.tests_ties()
+
+  Drill { attempts: [], open: next_example([], 0) }
+}
 
 // The example that's being asked or explained.
 pub fn Drill.example(self) -> Example { @open else @attempts[@attempts.size - 1].example }
@@ -76,7 +90,9 @@ pub fn Drill.advance(edit self, seed: Int) {
   claim @attempts == old @attempts
   claim if old @open is none { @open is not none } else { @open == old @open }
   claim if old @open is none and @open is some(next) {
-    is_well_aimed(next.target, @attempts) and is_fresh(next, @attempts)
+    is_well_aimed(next.target, @attempts)
+      and is_fresh(next, @attempts)
+      and ties.is_due(next, @attempts)
   }
 
   claim @open == some(@example()) and @given() is none
@@ -110,6 +126,7 @@ spec fn is_fresh(next: Example, attempts: [Attempt]) -> Bool {
 fn next_example(attempts: [Attempt], seed: Int) -> Example {
   claim is_well_aimed(result.target, attempts)
   claim is_fresh(result, attempts)
+  claim ties.is_due(result, attempts)
 
   aim = coach.focus(coach.standings(attempts))
 

@@ -205,3 +205,57 @@ test "someone who always breaks ties downward doesn't have all four ruled out" {
     expect statuses(drill) != [:cleared, :cleared, :cleared, :cleared]
   }
 }
+
+// "up", "down" or "none" for each step of the right working, by the way that its tie goes.
+fn ties_in(example: Example) -> List<Text> {
+  example.working(:right).hops().map(hop => {
+    lower = nearest_or_lower(hop.exact)
+    is_tie = lower < hop.exact and Tiny.all().any(it => it.eighths() == 2 * hop.exact - lower)
+    if not is_tie { "none" } else if hop.kept > hop.exact { "up" } else { "down" }
+  })
+}
+
+type Habit = right | going_down | chopping | ties_up | slip
+
+test "whatever came before, chopping is only ruled out by a tie that goes up and a sum with none" (
+  habits: List<Habit>,
+  seed: u8,
+) {
+  set_time_limit(120s)
+  var drill = Drill()
+  for turn, habit in habits[..min(habits.size, 12)] + List.filled(14, Habit.right) {
+    match habit {
+      :right => play(edit drill, :right, seed + turn)
+      :going_down => play_going_down(edit drill, seed + turn)
+      :chopping => play(edit drill, :mistaken(:chopping), seed + turn)
+      :ties_up => play(edit drill, :mistaken(:ties_up), seed + turn)
+      :slip => slip(edit drill)
+    }
+
+    standing = coach.standing(:chopping, drill.attempts)
+    if standing.streak == 0 and drill.example().target == :chopping {
+      expect ties_in(drill.example()) == ["none"]
+    }
+
+    if standing.is_cleared() {
+      aimed = drill.attempts.filter(it => it.example.target == :chopping)
+      last_three = aimed[aimed.size - 3..].map(it => ties_in(it.example))
+      expect last_three.has(["up"]) and last_three.any(steps => steps.all(it => it == "none"))
+    }
+  }
+
+  expect statuses(drill) == [:cleared, :cleared, :cleared, :cleared]
+}
+
+test "whatever the seeds, ties that go down are put down to chopping, which is never ruled out" (
+  seed: u16,
+) {
+  set_time_limit(120s)
+  var drill = Drill()
+  for turn in 0..30 {
+    play_going_down(edit drill, seed + turn)
+    expect not coach.standing(:chopping, drill.attempts).is_cleared()
+  }
+
+  expect coach.standing(:chopping, drill.attempts).status() == :confirmed
+}

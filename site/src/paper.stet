@@ -78,6 +78,25 @@ pub spec fn answer(question: Question, method: Method) -> Answer? {
   :choice(:neither)
 }
 
+spec fn is_tie(exact: Int) -> Bool {
+  0 <= exact <= format.largest and rounding.position(exact) == :halfway
+}
+
+// Whether either step of the right working lands halfway between two values.
+pub spec fn has_tie(sum: Sum) -> Bool {
+  middle = carried(sum, :right, opening(sum)) else return false
+  is_tie(opening(sum)) or (sum.second is some(second) and is_tie(after(middle, second)))
+}
+
+// Whether this asks for the result of one step, which is a tie whose even neighbor is the upper.
+pub spec fn is_tie_going_up(question: Question) -> Bool {
+  exact = opening(question.sum)
+  question.kind == :result
+    and question.sum.second is none
+    and is_tie(exact)
+    and format.above(exact).code % 2 == 0
+}
+
 // Every method has an answer, the target's is a mistake that can be clicked, and no two beliefs
 // make the same mistake.
 pub spec fn is_diagnostic(question: Question, target: Belief) -> Bool {
