@@ -30,6 +30,8 @@ test "twelve right answers rule out all four beliefs, and ask about order four t
   expect statuses(drill) == [:cleared, :cleared, :cleared, :cleared]
   orders = drill.attempts.filter(it => it.example.question.kind == :order)
   expect orders.size == 4 and orders.count(it => it.answer == :choice(:neither)) == 1
+  about_chopping = drill.attempts.filter(it => it.example.target == :chopping)
+  expect about_chopping.map(it => ties_in(it.example)) == [["none"], ["none", "none"], ["up"]]
 }
 
 test "someone who holds one belief is found out, and is never suspected of another" (

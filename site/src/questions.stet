@@ -4,6 +4,7 @@ import ./beliefs { Belief, Method }
 import ./format { Eighths }
 import ./numerals
 import ./paper
+import ./rounding
 import ./sums { Sum, Working }
 
 // `result` asks what a sum comes to. `order` asks whether the sum or its reordering ends closer to
@@ -115,6 +116,15 @@ pub fn Example.reordered_working(self, method: Method) -> Working {
   claim never panics
 
   @question.sum.reordered().work(method) else panic("every method can work both orders")
+}
+
+// Whether this is a one-step sum that's a tie, and goes up to the even neighbor.
+pub fn Example.is_tie_going_up(self) -> Bool {
+  claim result == paper.is_tie_going_up(@question)
+
+  hop = @working(:right).first
+  is_one_step = @question.kind == :result and @question.sum.second is none
+  is_one_step and rounding.position(hop.exact) == :halfway and hop.kept > hop.exact
 }
 
 // The points that the line has to show: all that any method touches, in each order that's asked

@@ -4,6 +4,7 @@ import random
 import ./beliefs { Belief }
 import ./format { Tiny }
 import ./numerals
+import ./paper
 import ./questions { Example, Kind, Question }
 import ./rounding
 import ./sums { Operator, Step, Sum }
@@ -16,6 +17,7 @@ const most_gaps_across = 24
 
 pub table Form | kind: Kind | terms: Int {
   one_step     | :result    | 2
+  tie_going_up | :result    | 2
   two_steps    | :result    | 3
   better_order | :order     | 3
   equal_orders | :order     | 3
@@ -33,6 +35,14 @@ pub fn find(request: Request, avoid: [Sum], seed: Int) -> Example? {
       and not avoid.has(example.question.sum.reordered())
   }
 
+  claim if result is some(example) {
+    if request.form == :tie_going_up {
+      paper.is_tie_going_up(example.question)
+    } else {
+      request.belief != :chopping or not paper.has_tie(example.question.sum)
+    }
+  }
+
   terms = Terms.shuffled(seed)
   for digits in request.least_digits..=request.form.terms * most_digits_in_a_term {
     found = terms.first_sum(request.form.terms, digits, sum => fits(request, sum, avoid))
@@ -47,14 +57,17 @@ pub fn find(request: Request, avoid: [Sum], seed: Int) -> Example? {
 fn fits(request: Request, sum: Sum, avoid: [Sum]) -> Bool {
   example = Example.of(Question { kind: request.form.kind, sum }, request.belief) else return false
   is_new = not avoid.has(sum) and not avoid.has(sum.reordered())
-  is_new and has_form(example, request.form) and is_fair(example)
+  is_new and has_form(example, request.form) and is_fair(example, request.form)
 }
 
 fn has_form(example: Example, form: Form) -> Bool {
   sum = example.question.sum
+
+  // The larger number comes first, or 9 + 8 could come straight back as 8 + 9.
+  is_larger_first = sum.first.change() <= sum.start.eighths()
   match form {
-    // The larger number comes first, or 9 + 8 could come straight back as 8 + 9.
-    :one_step | :two_steps => sum.first.change() <= sum.start.eighths()
+    :one_step | :two_steps => is_larger_first
+    :tie_going_up => is_larger_first and example.is_tie_going_up()
     :better_order => example.answer_by(:right) != :choice(:neither)
 
     // Two different results that miss by the same amount would make a trick question.
@@ -63,15 +76,16 @@ fn has_form(example: Example, form: Form) -> Bool {
 }
 
 // Leaves out examples that someone could get wrong for a reason other than their belief.
-fn is_fair(example: Example) -> Bool {
+fn is_fair(example: Example, form: Form) -> Bool {
   working = example.working(:right)
   points = example.landmarks().sorted()
   reach = points[points.size - 1] - points[0]
   if reach > most_gaps_across * format.gap_at(working.result()) { return false }
 
-  // Going down at a tie may only mean that someone mistook which neighbor is even.
+  // Going down at a tie may only mean that someone mistook which neighbor is even. So an example of
+  // chopping only has a tie when that's what it's meant to test.
   has_tie = working.hops().any(hop => rounding.position(hop.exact) == :halfway)
-  not (example.target == :chopping and has_tie)
+  form == :tie_going_up or not (example.target == :chopping and has_tie)
 }
 
 fn digit_count(tiny: Tiny) -> Int {

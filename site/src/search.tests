@@ -41,7 +41,7 @@ test "a request for more digits gets that many, in the form that it names" {
   expect example.answer_by(:right) != :choice(:neither)
 }
 
-test "seeds give different examples, and none for chopping has a tie" {
+test "seeds give different examples, and no plain step for chopping has a tie" {
   var seen = Set<Text>()
   for seed in 0..20 {
     sum = must_find(
