@@ -20,6 +20,7 @@ pub view Explanation(example: Example, given: Answer) {
       </span>
       <h3>{belief.title}</h3>
       <p class="mistake">{wording.mistake(example, belief)}</p>
+      if wording.tie_going_down(example, given) is some(note) { <p class="tie">{note}</p> }
       <p>{lessons.correction(belief)}</p>
       <p class="faint">"In real doubles: " <code>{lessons.in_doubles(belief)}</code></p>
     </aside>

@@ -1,5 +1,7 @@
 import test_tabs { css }
-import ./browsing { answer, open_at }
+import ./browsing { answer, next, open_at, verdict }
+import ./helpers { sum }
+import ./rounding
 
 with test_tabs
 
@@ -62,4 +64,32 @@ test "the lesson is about the mistake that was made, and the picture points to w
   expect tab.count(css(".kept .point.even")) == 2 and tab.count(css(".point.even")) == 2
   (arrow, ring) = (tab.bounding_boxes(css(".arrow"))[0], tab.bounding_boxes(css(".ring"))[0])
   expect arrow.x.is_near(ring.x + ring.width / 2.0, 2.0)
+}
+
+test "going down at a tie is put down to chopping, explained, and followed up with no tie" {
+  tab = open_at(:result, "16 + 3", :chopping)
+  answer(tab, "18")
+  expect verdict(tab) == ["That's what chopping would give.", "The format stores 20."]
+  expect tab.texts(css(".lesson .tie"))
+    == ["Always breaking ties downward gives 18 too. Here the even neighbor is the upper one, 20."]
+  expect tab.texts(css(".finding"))[1] == "Suspected"
+
+  next(tab)
+  expect tab.has_text(css(".follow-up"), "One of your answers looked like chopping.")
+  asked = sum(tab.texts(css(".equation"))[0].replace(" → ?", ""))
+  expect asked.second is none and rounding.position(asked.true_total()) == :nearer_above
+}
+
+test "nothing is said of ties going down unless the answer went down at one" {
+  (text, pick, headline) = each(
+    ("16 + 3", "20", "Right."),
+    ("16 + 3", "16", "Not quite, and that fits none of the four usual mistakes."),
+    ("16 + 1.5", "16", "That's what chopping would give."),
+  )
+
+  tab = open_at(:result, text, :chopping)
+  answer(tab, pick)
+  expect verdict(tab)[0] == headline
+  expect tab.texts(css(".lesson h3")) == ["Chopping"]
+    and not tab.has_text(css(".lesson"), "downward")
 }

@@ -3,6 +3,7 @@ import ./beliefs { Belief }
 import ./coach { Standing }
 import ./format { Eighths }
 import ./numerals { decimal }
+import ./paper
 import ./questions { Answer, Example }
 import ./rounding
 import ./sums { Sum }
@@ -68,6 +69,19 @@ pub fn mistake(example: Example, belief: Belief) -> Text {
   reordered = decimal(example.reordered_working(:mistaken(belief)).result())
   if written == reordered { return "{method} would give {written} in both orders." }
   "{method} would give {written} for order A and {reordered} for order B."
+}
+
+// The lower neighbor at a tie that goes up is put down to chopping, but another habit gives it too.
+pub fn tie_going_down(example: Example, given: Answer) -> Text? {
+  claim (result is not none)
+    == (paper.is_tie_going_up(example.question)
+      and given == :number(format.below(paper.opening(example.question.sum)).eighths()))
+
+  claim if result is not none { example.diagnose(given) == :follows(:chopping) }
+
+  if not example.is_tie_going_up() or given != example.answer_by(:mistaken(:chopping)) { return none }
+  upper = example.answer_by(:right).text()
+  "Always breaking ties downward gives {given.text()} too. Here the even neighbor is the upper one, {upper}."
 }
 
 pub fn follow_up(belief: Belief) -> Text {
