@@ -1,5 +1,7 @@
 import test_tabs { css, wait }
-import ./browsing { answer, click_value, next, open_at, open_page, picked, set_drill, verdict }
+import ./browsing {
+  answer, click_value, labels, next, open_at, open_page, picked, set_drill, verdict,
+}
 import ./helpers { example }
 
 with test_tabs
@@ -144,4 +146,15 @@ test "when one saved example is no longer valid, the page says that the answers 
   wait(1s)
   answer(tab, "16")
   expect verdict(tab)[0] == "Right." and tab.count(css(".unreadable")) == 0
+}
+
+test "a pick at the far end of the line doesn't leave the workings out of sight" {
+  tab = open_page()
+  for _ in 0..35 { tab.press_in(css("#line"), "right") }
+  wait(1s)
+  expect picked(tab) == ["120"]
+  tab.press("enter")
+  wait(1s)
+  expect (labels(tab).first(), labels(tab).last()) == ("8", "24")
+  expect tab.texts(css(".lane .flag")) == ["right: 16", "ties up: 18"]
 }
