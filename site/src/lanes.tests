@@ -1,5 +1,6 @@
-import test_tabs { BrowserTab, css }
-import ./browsing { answer, open_at, x_of_label }
+import test_tabs { BrowserTab, css, wait }
+import ./browsing { answer, open_at, open_page, set_drill, x_of_label }
+import ./helpers { examples }
 
 with test_tabs
 
@@ -57,4 +58,77 @@ test "a step's label goes when it's dragged to the edge, and is never cut short"
   tab.point_at(css("#line"), 5.0, 100.0)
   tab.pointer_up()
   expect tab.count(css(".step")) == 0 and tab.is_visible("right: 18")
+}
+
+// Which stretch of the line is shown, in eighths.
+fn shown(tab: BrowserTab) -> (Text?, Text?) {
+  (tab.attribute(css(".window"), "x"), tab.attribute(css(".window"), "width"))
+}
+
+fn expect_workings_in_view(tab: BrowserTab) {
+  line = tab.bounding_box(css("#line"))
+  expect tab.count(css(".lane .flag")) == 2
+  for box in tab.bounding_boxes(css(".lane")) {
+    expect box.x >= line.x and box.x + box.width <= line.x + line.width
+  }
+}
+
+test "Check brings both orders back from the closest zoom, and the line can then be moved again" {
+  tab = open_at(:order, "(9 + 5.5) + 60", :round_at_end)
+  for _ in 0..8 { tab.press_in(css("#line"), "+") }
+  wait(1s)
+  expect tab.is_disabled("Zoom in")
+  tab.click("Order B")
+  tab.click("Check")
+  wait(1s)
+  expect tab.texts(css(".lane .flag")) == ["Order A: 72", "Order B: 80"]
+  expect_workings_in_view(tab)
+  tab.click("Show all")
+  wait(2s)
+  expect shown(tab) == ("0", "960")
+}
+
+// Without a `pause`, the line is still flying when the next move comes, or Check.
+type Move = zoom_in | show_all | arrow_right | drag | wheel(i8) | overview(u8) | pause
+type Moves = List<Move> where 1 <= it.size <= 6
+
+fn make(tab: BrowserTab, move: Move) {
+  match move {
+    :zoom_in => for _ in 0..3 { tab.press_in(css("#line"), "+") }
+    :show_all => tab.press_in(css("#line"), "0")
+    :arrow_right => for _ in 0..8 { tab.press_in(css("#line"), "right") }
+    :drag => {
+      tab.point_at(css("#line"), 250.0, 100.0)
+      tab.pointer_down()
+      tab.point_at(css("#line"), 10.0, 100.0)
+      tab.pointer_up()
+    }
+    :wheel(turns) => tab.scroll_by(css("#line"), 20.0 * F64(turns), 0.0)
+    :overview(place) => {
+      tab.point_at(css(".overview svg"), 10.0 + 3.6 * F64(place), 10.0)
+      tab.pointer_down()
+      tab.pointer_up()
+    }
+    :pause => wait(1s)
+  }
+}
+
+test "however the line was moved, Check brings back the opening view, with both workings in it" (
+  seed: u8,
+  is_phone: Bool,
+  moves: Moves,
+) {
+  set_time_limit(240s)
+  tab = open_page()
+  if is_phone { tab.resize(320, 700) }
+  all = examples(2 + seed % 5, seed)
+  example = all[seed % all.size]
+  set_drill(tab, [], example)
+  opening = shown(tab)
+  for move in moves { make(tab, move) }
+  if example.question.kind == :order { tab.click("Neither") } else { tab.click(css("#line")) }
+  tab.click("Check")
+  wait(1s)
+  expect shown(tab) == opening
+  expect_workings_in_view(tab)
 }
