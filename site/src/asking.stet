@@ -54,6 +54,7 @@ pub view Asking(example: Example, given: Answer?, on.next) {
       can_pick={@picks_value}
       routes={if given is some(answer) { routes.for_answer(example, answer) } else { [] }}
       true_total={if example.question.kind == :order { some(@sum.true_total()) } else { none }}
+      is_answered={given is not none}
       on.pick={pick(value)}
       on.confirm={check()}
     />

@@ -1,3 +1,4 @@
+import random
 import test_tabs { BrowserTab, css, wait }
 import ./browsing { answer, open_at, open_page, set_drill, x_of_label }
 import ./helpers { examples }
@@ -89,10 +90,10 @@ test "Check brings both orders back from the closest zoom, and the line can then
 }
 
 // Without a `pause`, the line is still flying when the next move comes, or Check.
-type Move = zoom_in | show_all | arrow_right | drag | wheel(i8) | overview(u8) | pause
-type Moves = List<Move> where 1 <= it.size <= 6
+type Move = zoom_in | show_all | arrow_right | drag | wheel | overview | pause
 
-fn make(tab: BrowserTab, move: Move) {
+// `amount` runs from 0 to 1.
+fn make(tab: BrowserTab, move: Move, amount: F64) {
   match move {
     :zoom_in => for _ in 0..3 { tab.press_in(css("#line"), "+") }
     :show_all => tab.press_in(css("#line"), "0")
@@ -103,9 +104,9 @@ fn make(tab: BrowserTab, move: Move) {
       tab.point_at(css("#line"), 10.0, 100.0)
       tab.pointer_up()
     }
-    :wheel(turns) => tab.scroll_by(css("#line"), 20.0 * F64(turns), 0.0)
-    :overview(place) => {
-      tab.point_at(css(".overview svg"), 10.0 + 3.6 * F64(place), 10.0)
+    :wheel => tab.scroll_by(css("#line"), 5000.0 * (amount - 0.5), 0.0)
+    :overview => {
+      tab.point_at(css(".overview svg"), 10.0 + 940.0 * amount, 10.0)
       tab.pointer_down()
       tab.pointer_up()
     }
@@ -113,22 +114,28 @@ fn make(tab: BrowserTab, move: Move) {
   }
 }
 
-test "however the line was moved, Check brings back the opening view, with both workings in it" (
-  seed: u8,
-  is_phone: Bool,
-  moves: Moves,
-) {
+// One tab serves for many drawn cases, since opening one for each would take minutes.
+test "however the line was moved, Check brings back the opening view, with both workings in it" {
   set_time_limit(240s)
+  width = each(320, 1280)
   tab = open_page()
-  if is_phone { tab.resize(320, 700) }
-  all = examples(2 + seed % 5, seed)
-  example = all[seed % all.size]
-  set_drill(tab, [], example)
-  opening = shown(tab)
-  for move in moves { make(tab, move) }
-  if example.question.kind == :order { tab.click("Neither") } else { tab.click(css("#line")) }
-  tab.click("Check")
-  wait(1s)
-  expect shown(tab) == opening
-  expect_workings_in_view(tab)
+  tab.resize(width, 700)
+  var rng = random.new(width)
+  for example in examples(2, width) + examples(6, width) {
+    set_drill(tab, [], example)
+    opening = shown(tab)
+    for _ in 0..=rng.below(4) { make(tab, Move.all[rng.below(Move.all.size)], rng.float()) }
+
+    // A click picks nothing when the line is zoomed in between two values, but an arrow always
+    // does.
+    match example.question.kind {
+      :order => tab.click("Neither")
+      :result => tab.press_in(css("#line"), "right")
+    }
+
+    tab.click("Check")
+    wait(1s)
+    expect shown(tab) == opening
+    expect_workings_in_view(tab)
+  }
 }

@@ -13,8 +13,8 @@ const flight_ms = 550.0
 const label_room = 30.0
 const caption_room = 22.0
 
-// The line starts out whole, and flies in to `home`. Only one can be on the page at a time,
-// and the element whose id is "subject" says what it's showing.
+// The line starts out whole, and flies in to `home`. It flies back there when it's answered. Only
+// one can be on the page at a time, and the element whose id is "subject" says what it's showing.
 pub view NumberLine(
   home: Viewport,
   picked: Tiny?,
@@ -23,6 +23,7 @@ pub view NumberLine(
   on.confirm,
   routes: [Route] = [],
   true_total: Int? = none,
+  is_answered: Bool = false,
 ) {
   var shown = Viewport.whole()
   var goal = Viewport.whole()
@@ -40,6 +41,12 @@ pub view NumberLine(
 
   task go_home {
     restart on home
+
+    @goal = home
+  }
+
+  task show_workings {
+    run while is_answered
 
     @goal = home
   }
