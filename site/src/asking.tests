@@ -156,5 +156,17 @@ test "a pick at the far end of the line doesn't leave the workings out of sight"
   tab.press("enter")
   wait(1s)
   expect (labels(tab).first(), labels(tab).last()) == ("8", "24")
-  expect tab.texts(css(".lane .flag")) == ["right: 16", "ties up: 18"]
+  expect tab.texts(css("#line .flag")) == ["right: 16", "ties up: 18"]
+  tab.click("Show all")
+  wait(1s)
+  expect tab.texts(css("#line .flag")) == ["right: 16", "ties up: 18", "yours: 120"]
+}
+
+test "a pick where no working ends stays on the line as yours, even after a reload" {
+  tab = open_page()
+  answer(tab, "14")
+  expect tab.texts(css("#line .flag")) == ["right: 16", "ties up: 18", "yours: 14"]
+  tab.reload()
+  wait(1s)
+  expect tab.texts(css("#line .flag")) == ["right: 16", "ties up: 18", "yours: 14"]
 }
