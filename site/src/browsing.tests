@@ -50,8 +50,8 @@ pub fn open_at(kind: Kind, sum: Str, target: Belief) -> BrowserTab {
   tab
 }
 
-// Replaces the saved drill, as another tab might.
-pub fn set_drill(tab: BrowserTab, attempts: List<Attempt>, open: Example, is_heard: Bool = true) {
+// Replaces the saved drill, as another tab might. If `open` is none, the last attempt is explained.
+pub fn set_drill(tab: BrowserTab, attempts: List<Attempt>, open: Example?, is_heard: Bool = true) {
   saved = "\{\"attempts\":{json.encode(attempts)},\"open\":{json.encode(open)}}"
   tab.store(:local, "drill", saved, is_heard: is_heard)
   wait(1s)

@@ -1,7 +1,9 @@
 import random
 import test_tabs { BrowserTab, css, wait }
 import ./browsing { answer, open_at, open_page, set_drill, x_of_label }
-import ./helpers { examples }
+import ./coach { Attempt }
+import ./format { Tiny }
+import ./helpers { examples, numbers_in, point }
 
 with test_tabs
 
@@ -137,5 +139,48 @@ test "however the line was moved, Check brings back the opening view, with both 
     wait(1s)
     expect shown(tab) == opening
     expect_workings_in_view(tab)
+  }
+}
+
+// Expects the line to show where the pick is: by a working that ends there, or else by a mark that
+// is in the right place, is whole, and covers no words.
+fn expect_pick_shown(tab: BrowserTab, pick: Int) {
+  endings = tab.texts(css(".lane .flag")).flat_map(text => numbers_in(text))
+  expect endings.size == 2
+  if endings.has(pick) {
+    expect tab.count(css(".yours")) == 0
+    return
+  }
+
+  expect tab.texts(css(".yours .flag")).map(text => numbers_in(text)) == [[pick]]
+
+  // The first working ends at a known number, and so does the second.
+  rings = tab.bounding_boxes(css(".landing, .yours circle")).map(box => box.x + box.width / 2.0)
+  unit = (rings[1] - rings[0]) / F64(endings[1] - endings[0])
+  expect rings[2].is_near(rings[0] + F64(pick - endings[0]) * unit, 1.0)
+
+  (line, flag) = (tab.bounding_box(css("#line")), tab.bounding_box(css(".yours .flag")))
+  expect flag.x >= line.x and flag.x + flag.width <= line.x + line.width
+  expect flag.y + flag.height <= line.y + line.height
+  captions = tab.bounding_boxes(css("#line :is(.lane .flag, .step, .gap, .label), .controls"))
+  for part in tab.bounding_boxes(css(".yours > *")) {
+    expect not captions.any(caption => caption.overlaps(part))
+  }
+}
+
+test "whatever is picked, the line shows where it is and covers no caption, on a phone too" {
+  set_time_limit(240s)
+  tab = open_at(:result, "(16 + 1) + 1.5", :chopping)
+  tab.resize(each(320, 1280), 700)
+  example = helpers.example(:result, "(16 + 1) + 1.5", :chopping)
+  for text in ["12", "15", "16", "18", "20", "22"] {
+    set_drill(tab, [Attempt { example, answer: :number(point(text)) }], none)
+    expect_pick_shown(tab, point(text))
+  }
+
+  tab.click("Show all")
+  for tiny in Tiny.all() {
+    set_drill(tab, [Attempt { example, answer: :number(tiny.eighths()) }], none)
+    expect_pick_shown(tab, tiny.eighths())
   }
 }
