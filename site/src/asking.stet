@@ -55,6 +55,7 @@ pub view Asking(example: Example, given: Answer?, on.next) {
       routes={if given is some(answer) { routes.for_answer(example, answer) } else { [] }}
       true_total={if example.question.kind == :order { some(@sum.true_total()) } else { none }}
       is_answered={given is not none}
+      yours={if given is some(answer) { routes.stray_pick(example, answer) } else { none }}
       on.pick={pick(value)}
       on.confirm={check()}
     />

@@ -170,3 +170,9 @@ test "a pick where no working ends stays on the line as yours, even after a relo
   wait(1s)
   expect tab.texts(css("#line .flag")) == ["right: 16", "ties up: 18", "yours: 14"]
 }
+
+test "a pick where a working ends gets no mark of its own" {
+  tab = open_page()
+  answer(tab, each("16", "18"))
+  expect tab.texts(css("#line .flag")) == ["right: 16", "ties up: 18"]
+}

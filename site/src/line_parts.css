@@ -12,8 +12,8 @@ text { font: 13px var(--mono); text-anchor: middle }
 .label { fill: var(--ink) }
 
 .pin { color: var(--faint) }
-.pin.picked { color: var(--pick) }
-.pin > :is(line, circle) { fill: none; stroke: currentColor; stroke-width: 2 }
+.pin.picked, .yours { color: var(--pick) }
+:is(.pin, .yours) > :is(line, circle) { fill: none; stroke: currentColor; stroke-width: 2 }
 
 .flag rect { fill: currentColor }
 .flag text { fill: var(--sheet); font-weight: 600; white-space: pre }

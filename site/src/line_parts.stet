@@ -1,5 +1,5 @@
 // The pieces that the number line is drawn from. `axis` is how far down the line itself runs.
-import ./format { Tiny }
+import ./format { Eighths, Tiny }
 import ./numerals { decimal }
 import ./viewport { Scale, Viewport, character_width }
 
@@ -56,6 +56,21 @@ pub view Pin(scale: Scale, axis: F64, tiny: Tiny, is_picked: Bool) {
     <line x1={x} x2={x} y1={top} y2={axis}/>
     <circle cx={x} cy={axis} r="9"/>
     <Flag scale={scale} x={x} y={top} text={decimal(tiny.eighths())}/>
+  </g>
+}
+
+// How much more room the line needs below its labels, when it has a `Yours`.
+pub const yours_height = 28.0
+
+// Marks an answer that was given. The lanes fill the space above the line, so its flag hangs below
+// the labels, where it can't cover anything.
+pub view Yours(scale: Scale, axis: F64, point: Eighths) {
+  x = scale.x(point)
+
+  <g class="yours">
+    <circle cx={x} cy={axis} r="8"/>
+    <line x1={x} x2={x} y1={axis + 29.0} y2={axis + 46.0}/>
+    <Flag scale={scale} x={x} y={axis + 46.0} text="yours: {decimal(point)}"/>
   </g>
 }
 

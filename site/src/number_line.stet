@@ -2,9 +2,9 @@
 import page
 import extra/gestures
 import extra/zoomable/buttons
-import ./format { Tiny }
+import ./format { Eighths, Tiny }
 import ./lanes { Lane, TrueTotal, lane_height }
-import ./line_parts { Bands, Overview, Pin, Ticks }
+import ./line_parts { Bands, Overview, Pin, Ticks, Yours, yours_height }
 import ./numerals { decimal }
 import ./routes { Route }
 import ./viewport { Scale, Viewport }
@@ -24,6 +24,7 @@ pub view NumberLine(
   routes: [Route] = [],
   true_total: Int? = none,
   is_answered: Bool = false,
+  yours: Eighths? = none,
 ) {
   var shown = Viewport.whole()
   var goal = Viewport.whole()
@@ -32,6 +33,7 @@ pub view NumberLine(
   var hover_x: F64? = none
 
   live axis = caption_room + F64(max(routes.size, 2)) * lane_height + 8.0
+  live height = @axis + label_room + if yours is none { 0.0 } else { yours_height }
   live scale = Scale { viewport: @shown, width: @width }
   live hovered = if can_pick and @hover_x is some(x) { @scale.value_at(x) } else { none }
 
@@ -143,7 +145,7 @@ pub view NumberLine(
       on.wheel={turn_wheel(event)}
       on.keydown={press_key(event)}
     >
-      <svg width="100%" height={@axis + label_room} aria-hidden="true">
+      <svg width="100%" height={@height} aria-hidden="true">
         <Bands scale={@scale} axis={@axis}/>
         <Ticks scale={@scale} axis={@axis}/>
         if true_total is some(total) { <TrueTotal scale={@scale} total={total} axis={@axis}/> }
@@ -155,6 +157,7 @@ pub view NumberLine(
             axis={@axis}
           />
         }
+        if yours is some(point) { <Yours scale={@scale} axis={@axis} point={point}/> }
         if @hovered is some(tiny) and @hovered != picked {
           <Pin scale={@scale} axis={@axis} tiny={tiny} is_picked={false}/>
         }

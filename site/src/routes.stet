@@ -1,5 +1,6 @@
 // The workings that are drawn on the line, each in a lane of its own.
 import ./beliefs { Belief }
+import ./format { Eighths }
 import ./numerals { decimal }
 import ./paper
 import ./questions { Answer, Closer, Example }
@@ -69,6 +70,23 @@ pub fn for_answer(example: Example, given: Answer) -> List<Route> {
 fn order_route(example: Example, order: Closer, working: Working) -> Route {
   tone: Tone = if example.answer_by(:right) == :choice(order) { :good } else { :plain }
   Route { name: order.label, tone, working }
+}
+
+// The number that was given, unless one of the answer's two workings already ends there.
+pub fn stray_pick(example: Example, given: Answer) -> Eighths? {
+  claim if result is some(point) { given == :number(point) }
+  claim if given is :number(point) {
+    (result is none) == for_answer(example, given).any(route => route.working.result() == point)
+  }
+
+  // Neither a right answer nor one that's put down to a belief is ever marked a second time.
+  claim if example.question.kind == :result and given is :number(_) {
+    (result is not none) == (example.diagnose(given) == :unexplained)
+  }
+
+  :number(point) = given else return none
+  is_drawn = for_answer(example, given).any(route => route.working.result() == point)
+  if is_drawn { none } else { point }
 }
 
 // The right working and one belief's, leaving out any that runs off the line.
