@@ -109,3 +109,12 @@ test "arrowing back to an answered question leaves the focus on the tabs" {
   tab.press("left")
   expect tab.is_visible("Next question") and tab.is_focused("Drill")
 }
+
+test "on a phone, Check doesn't scroll the workings off the top of the screen" {
+  tab = open_at(:result, "(16 + 1) + 1.5", :chopping)
+  tab.resize(320, 700)
+  wait(1s)
+  answer(tab, "20")
+  wait(1s)
+  expect tab.bounding_box(css(".lane.good .flag")).y >= 0.0
+}
