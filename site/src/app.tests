@@ -1,7 +1,7 @@
 import test_tabs { BrowserTab, css, wait }
 import ./browsing { answer, next, open_at, open_page, set_drill, verdict }
 import ./coach { Attempt }
-import ./helpers { examples }
+import ./helpers { example, examples }
 
 with test_tabs
 
@@ -117,4 +117,33 @@ test "on a phone, Check doesn't scroll the workings off the top of the screen" {
   answer(tab, "20")
   wait(1s)
   expect tab.bounding_box(css(".lane.good .flag")).y >= 0.0
+}
+
+test "after Check, the whole line is on any screen, and so is the verdict if there's room" {
+  set_time_limit(120s)
+  (width, height) = each((320, 700), (375, 420), (700, 340), (1280, 500))
+  tab = open_page()
+  tab.resize(width, height)
+  for asked in [
+    example(:result, "9 + 8", :ties_up),
+    example(:order, "(36 − 3) − 18", :even_spacing),
+  ] {
+    for by_key in [false, true] {
+      set_drill(tab, [], asked)
+      if asked.question.kind == :order {
+        tab.click("Neither")
+      } else {
+        tab.press_in(css("#line"), "right")
+      }
+
+      if by_key { tab.press("enter") } else { tab.click("Check") }
+      wait(1s)
+      (line, words) = (tab.bounding_box(css("#line")), tab.bounding_box(css(".verdict")))
+
+      // The page scrolls by whole pixels.
+      expect line.y > -1.0 and line.y + line.height < F64(height) + 1.0
+      expect words.y + words.height < F64(height) + 1.0 or line.y < 1.0
+      expect tab.is_focused("Next question")
+    }
+  }
 }
