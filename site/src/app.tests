@@ -119,7 +119,7 @@ test "on a phone, Check doesn't scroll the workings off the top of the screen" {
   expect tab.bounding_box(css(".lane.good .flag")).y >= 0.0
 }
 
-test "after Check, the whole line is on any screen, and so is the verdict if there's room" {
+test "after Check, the whole line is on any screen, and so is Next question if there's room" {
   set_time_limit(120s)
   (width, height) = each((320, 700), (375, 420), (700, 340), (1280, 500))
   tab = open_page()
@@ -138,11 +138,11 @@ test "after Check, the whole line is on any screen, and so is the verdict if the
 
       if by_key { tab.press("enter") } else { tab.click("Check") }
       wait(1s)
-      (line, words) = (tab.bounding_box(css("#line")), tab.bounding_box(css(".verdict")))
+      (line, button) = (tab.bounding_box(css("#line")), tab.bounding_box("Next question"))
 
       // The page scrolls by whole pixels.
       expect line.y > -1.0 and line.y + line.height < F64(height) + 1.0
-      expect words.y + words.height < F64(height) + 1.0 or line.y < 1.0
+      expect button.y + button.height < F64(height) + 1.0 or line.y < 1.0
       expect tab.is_focused("Next question")
     }
   }

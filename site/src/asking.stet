@@ -31,6 +31,9 @@ pub view Asking(example: Example, given: Answer?, on.next) {
     answer = replace(edit @draft, none) else return
     session.answer(example, answer)
     Window.focus("next")
+
+    // Moving the focus may have scrolled the workings off the top of a small screen.
+    Window.scroll_into_view("line")
   }
 
   <div class="asking">
