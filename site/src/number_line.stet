@@ -116,13 +116,6 @@ pub view NumberLine(
     key.prevent_default()
   }
 
-  // A plain turn of the wheel is left to scroll the page.
-  fn turn_wheel(wheel: PointerEvent) {
-    if not (wheel.ctrl or wheel.meta or wheel.dx.abs() > wheel.dy.abs()) { return }
-    wheel.prevent_default()
-    follow(gestures.wheel(wheel))
-  }
-
   <div class="number-line">
     <div
       id="line"
@@ -142,7 +135,11 @@ pub view NumberLine(
       on.pointerup={if @pointers.lift(event) { pick_at(event.x) }}
       on.pointercancel={@pointers.cancel(event)}
       on.pointerleave={@hover_x = none}
-      on.wheel={turn_wheel(event)}
+      on.wheel={
+        viewport = turn_wheel(@scale, event) else return
+        event.prevent_default()
+        jump(viewport)
+      }
       on.keydown={press_key(event)}
     >
       <svg width="100%" height={@height} aria-hidden="true">
@@ -190,6 +187,13 @@ view Legend(has_routes: Bool, has_total: Bool) {
     if has_total { <li><i class="total"></i>"true total"</li> }
     <li class="hint">"Drag to pan. Pinch or Ctrl-scroll to zoom."</li>
   </ul>
+}
+
+// Where a turn of the wheel takes the line, or none if it's left to scroll the page.
+fn turn_wheel(scale: Scale, wheel: PointerEvent) -> Viewport? {
+  if not (wheel.ctrl or wheel.meta or wheel.dx.abs() > wheel.dy.abs()) { return none }
+  motion = gestures.wheel(wheel)
+  scale.after_gesture(motion.x, motion.dx, motion.scale)
 }
 
 fn ease(progress: F64) -> F64 { 1.0 - (1.0 - progress).powi(3) }

@@ -84,8 +84,20 @@ test "pressing the overview moves the line there" {
   expect labels(tab) == ["96", "104", "112", "120"]
 }
 
-// The test browser's wheel events never say that Ctrl is held, so zooming by wheel isn't tried
-// here.
+// The test browser's wheel events never say that Ctrl or Meta is held, so this makes its own.
+test "with Ctrl or Meta held the wheel zooms about the pointer, and with neither it doesn't" {
+  before = Scale { viewport: Viewport(64.0, 128.0), width: 800.0 }
+  (ctrl, meta) = each((true, false), (false, true), (true, true))
+  for dy in [-100.0, 100.0] {
+    plain = PointerEvent { x: 300.0, dy }
+    expect turn_wheel(before, plain) is none
+
+    viewport = turn_wheel(before, PointerEvent { ..plain, ctrl, meta }) else panic("it was ignored")
+    expect if dy < 0.0 { viewport.span < 128.0 } else { viewport.span > 128.0 }
+    expect Scale { ..before, viewport }.point_at(300.0).is_near(before.point_at(300.0), 0.000_001)
+  }
+}
+
 test "a sideways wheel pans the line, and an ordinary one is left to scroll the page" {
   tab = open_page()
   start = x_of_label(tab, "16")
