@@ -196,8 +196,8 @@ pub fn Standing.request(self) -> Request {
 }
 
 // Not every form can expose every belief. One step can't be rounded late, and whoever breaks ties
-// upward or chops will seldom prefer the worse of two orders. Chopping ends with a tie that goes up,
-// which catches whoever breaks ties downward.
+// upward or chops will seldom prefer the worse of two orders. Chopping ends with a tie that goes
+// up, which catches whoever breaks ties downward.
 pub table form_for(belief: Belief, stage: Int) -> Form {
   :round_at_end | 0 => :two_steps
   :round_at_end | _ => :better_order

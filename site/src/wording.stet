@@ -79,7 +79,10 @@ pub fn tie_going_down(example: Example, given: Answer) -> Text? {
 
   claim if result is not none { example.diagnose(given) == :follows(:chopping) }
 
-  if not example.is_tie_going_up() or given != example.answer_by(:mistaken(:chopping)) { return none }
+  if not example.is_tie_going_up() or given != example.answer_by(:mistaken(:chopping)) {
+    return none
+  }
+
   upper = example.answer_by(:right).text()
   "Always breaking ties downward gives {given.text()} too. Here the even neighbor is the upper one, {upper}."
 }
