@@ -1,47 +1,55 @@
-// How numbers are written. All of it starts from whole eighths, so no digit is ever dropped.
+// How numbers are written. All of it starts from integers, so no digit is ever dropped.
 import ./format { Eighths, Tiny }
+import ./numbers { one, parts_per_eighth }
 
-// An eighth is 0.125, so three places are always enough. Only trailing zeros are left off. This
-// takes any number of eighths, since a sum's true total may be off either end of the line.
+// A part is 0.001953125, so nine places are always enough.
+const most_places = 9
+const billionths_per_part = 1_953_125
+
 pub fn decimal(eighths: Int) -> Text {
-  claim thousandths(result) == some(125 * eighths)
+  claim billionths(result) == some(125_000_000 * eighths)
 
-  sign = if eighths < 0 { "−" } else { "" }
-  "{sign}{eighths.abs() / 8}{decimal_places(eighths.abs() % 8)}"
+  decimal_of_parts(parts_per_eighth * eighths)
 }
 
-table decimal_places(eighths: Int) -> Str {
-  1    => ".125"
-  2    => ".25"
-  3    => ".375"
-  4    => ".5"
-  5    => ".625"
-  6    => ".75"
-  7    => ".875"
-  else => ""
+// This takes any number of parts, since a sum's true total may be off either end of the line.
+pub fn decimal_of_parts(parts: Int) -> Text {
+  claim reads_as(result, parts)
+
+  sign = if parts < 0 { "−" } else { "" }
+  (whole, rest) = (parts.abs() / one, parts.abs() % one)
+  if rest == 0 { "{sign}{whole}" } else { "{sign}{whole}.{decimal_places(rest)}" }
 }
 
-// The number that someone would read in this text, counted in thousandths. It's none unless the
-// text is digits, with perhaps a minus sign before them and up to three places after them.
-pub spec fn thousandths(text: [u8]) -> Int? {
+// Only trailing zeros are left off.
+fn decimal_places(parts: Int) -> Text {
+  require 0 < parts < one
+
+  var digits = parts * billionths_per_part, places = most_places
+  while digits % 10 == 0 { (digits, places) = (digits / 10, places - 1) }
+  digits.zero_pad(places)
+}
+
+// Whether someone would read this text as exactly that many 512ths.
+pub spec fn reads_as(text: [u8], parts: Int) -> Bool {
+  billionths(text) is some(read) and 512 * read == 1_000_000_000 * parts
+}
+
+// The number that someone would read in this text, counted in billionths. It's none unless the text
+// is digits, with perhaps a minus sign before them and up to nine places after them.
+pub spec fn billionths(text: [u8]) -> Int? {
   if text.strip_prefix("−") is some(rest) {
-    -(try unsigned_thousandths(rest))
+    -(try unsigned_billionths(rest))
   } else {
-    unsigned_thousandths(text)
+    unsigned_billionths(text)
   }
 }
 
-spec fn unsigned_thousandths(text: [u8]) -> Int? {
+spec fn unsigned_billionths(text: [u8]) -> Int? {
   (whole, after_point) = text.cut('.')
-  places = after_point else return 1000 * try digits_value(whole)
-  unit = match places.size {
-    1 => 100
-    2 => 10
-    3 => 1
-    else => return none
-  }
-
-  1000 * (try digits_value(whole)) + unit * (try digits_value(places))
+  places = after_point else return 1_000_000_000 * try digits_value(whole)
+  if places.size > 9 { return none }
+  1_000_000_000 * (try digits_value(whole)) + 10.power(9 - places.size) * (try digits_value(places))
 }
 
 spec fn digits_value(text: [u8]) -> Int? {

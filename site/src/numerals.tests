@@ -10,12 +10,25 @@ test "every point on the line reads back as exactly itself" {
   }
 }
 
+test "every fraction that a product can have reads back as exactly itself" {
+  for parts in 0..=3 * one {
+    text = decimal_of_parts(parts)
+    expect text.to_float() == some(F64(parts) / 512.0)
+    expect not (text.has('.') and text.ends_with("0"))
+  }
+}
+
 expect decimal(0) == "0"
 expect decimal(1) == "0.125"
 expect decimal(80) == "10"
 expect decimal(959) == "119.875"
 expect decimal(-3) == "−0.375"
 expect decimal(964) == "120.5"
+expect decimal_of_parts(1) == "0.001953125"
+expect decimal_of_parts(96) == "0.1875"
+expect decimal_of_parts(-520) == "−1.015625"
+expect decimal_of_parts(120 * 120 * 120 * one) == "1728000"
+expect numbers.Number.infinity.text() == "∞"
 expect bits(Tiny { code: 41 }) == "101 001"
 
 test "every value's six bits are written in full" {

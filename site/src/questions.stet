@@ -27,7 +27,7 @@ pub Closer is Json
 pub Answer is Json
 
 pub fn Answer.text(self) -> Text {
-  claim if self is :number(point) { numerals.thousandths(result) == some(125 * point) }
+  claim if self is :number(point) { numerals.billionths(result) == some(125_000_000 * point) }
 
   match self {
     :number(point) => numerals.decimal(point)

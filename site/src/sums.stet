@@ -49,7 +49,7 @@ pub fn Step.change(self) -> Int {
 
 pub fn Step.text(self) -> Text {
   claim result.bytes.strip_prefix(if @operator == :plus { "+ " } else { "− " }) is some(number)
-    and numerals.thousandths(number) == some(125 * @operand.eighths())
+    and numerals.billionths(number) == some(125_000_000 * @operand.eighths())
 
   "{@operator.symbol} {decimal(@operand.eighths())}"
 }
