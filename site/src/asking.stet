@@ -1,9 +1,10 @@
 // One question, from being asked to being explained.
 import icons { Icon }
 import ./explanation { Explanation }
-import ./format { Tiny }
+import ./format
 import ./number_line { NumberLine }
 import ./numerals { decimal }
+import ./picks { Pick }
 import ./prompts { OrderPrompt, ResultPrompt }
 import ./questions { Answer, Example }
 import ./routes
@@ -17,15 +18,15 @@ pub view Asking(example: Example, given: Answer?, on.next) {
 
   live sum = example.question.sum
   live picks_value = example.question.kind == :result and given is none
-  live picked = if given is none and @draft is some(:number(point)) {
-    some(format.below(point))
-  } else {
-    none
+  live picked: Pick? = match (given, @draft) {
+    (none, some(:number(point))) => Pick.value(format.below(point))
+    (none, some(:infinity)) => Pick.infinity
+    else => none
   }
 
   live home = Viewport.around(example.landmarks())
 
-  fn pick(tiny: Tiny) { @draft = :number(tiny.eighths()) }
+  fn pick(chosen: Pick) { @draft = chosen.answer() }
 
   fn check() {
     answer = replace(edit @draft, none) else return
@@ -67,7 +68,7 @@ pub view Asking(example: Example, given: Answer?, on.next) {
       <Explanation example={example} given={answer}/>
     } else {
       <div class="actions">
-        if @picked is some(tiny) { <Nudge tiny={tiny} on.pick={pick(value)}/> }
+        if @picked is some(chosen) { <Nudge picked={chosen} on.pick={pick(value)}/> }
         <button class="primary" disabled={@draft is none} on.click={check()}>"Check"</button>
       </div>
     }
@@ -75,16 +76,20 @@ pub view Asking(example: Example, given: Answer?, on.next) {
 }
 
 // Where ticks are too close for a finger, these buttons move the pick to the next one.
-view Nudge(tiny: Tiny, on.pick: Tiny) {
+view Nudge(picked: Pick, on.pick: Pick) {
   <div class="nudge">
-    <button class="icon" aria-label="Previous value" on.click={on.pick(tiny.neighbor(-1))}>
+    <button class="icon" aria-label="Previous value" on.click={on.pick(picked.neighbor(-1))}>
       <Icon name={icons.chevron_left}/>
     </button>
-    <button class="icon" aria-label="Next value" on.click={on.pick(tiny.neighbor(1))}>
+    <button class="icon" aria-label="Next value" on.click={on.pick(picked.neighbor(1))}>
       <Icon name={icons.chevron_right}/>
     </button>
     <p class="reading">
-      <b>{decimal(tiny.eighths())}</b>" is "<span class="mono">{numerals.bits(tiny)}</span>
+      if picked is :value(tiny) {
+        <b>{decimal(tiny.eighths())}</b>" is "<span class="mono">{numerals.bits(tiny)}</span>
+      } else {
+        <b>"∞"</b>" has no bits"
+      }
     </p>
   </div>
 }

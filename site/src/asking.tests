@@ -150,7 +150,7 @@ test "when one saved example is no longer valid, the page says that the answers 
 
 test "a pick at the far end of the line doesn't leave the workings out of sight" {
   tab = open_page()
-  for _ in 0..35 { tab.press_in(css("#line"), "right") }
+  for _ in 0..32 { tab.press_in(css("#line"), "right") }
   wait(1s)
   expect picked(tab) == ["120"]
   tab.press("enter")
@@ -175,4 +175,23 @@ test "a pick where a working ends gets no mark of its own" {
   tab = open_page()
   answer(tab, each("16", "18"))
   expect tab.texts(css("#line .flag")) == ["right: 16", "ties up: 18"]
+}
+
+test "one more right arrow after 120 picks ∞, which on a plain sum is marked as yours" {
+  tab = open_page()
+  for _ in 0..32 { tab.press_in(css("#line"), "right") }
+  for (key, pick) in [("right", "∞"), ("right", "∞"), ("left", "120"), ("right", "∞")] {
+    tab.press(key)
+    wait(1s)
+    expect picked(tab) == [pick]
+  }
+
+  expect tab.texts(css(".equation, .reading")) == ["9 + 8 → ∞", "∞ has no bits"]
+  expect tab.attribute(css("#line"), "aria-valuetext") == "infinity"
+  tab.press("enter")
+  wait(1s)
+  expect verdict(tab)[0] == "Not quite, and that fits none of the four usual mistakes."
+  tab.click("Show all")
+  wait(1s)
+  expect tab.texts(css("#line .flag")) == ["right: 16", "ties up: 18", "yours: ∞"]
 }

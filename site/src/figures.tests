@@ -35,6 +35,10 @@ fn expect_close_ups(tab: BrowserTab, workings: [Working]) {
 fn give(tab: BrowserTab, answer: Answer) {
   match answer {
     :choice(closer) => tab.click(closer.label)
+    :infinity => {
+      while tab.texts(css(".blank")) != ["∞"] { tab.press_in(css("#line"), "right") }
+      expect tab.texts(css(".blank, .pin.picked text, .reading b")) == ["∞", "∞", "∞"]
+    }
     :number(point) => {
       tab.press_in(css("#line"), "right")
       for _ in format.below(shown(tab, ".blank")[0]).code..format.below(point).code {

@@ -1,8 +1,7 @@
-// The toy format: six bits, of which three are the exponent and three the fraction. It has no sign,
-// infinity or NaN. As in IEEE 754, a zero exponent marks the subnormals.
+// The toy format: six bits, of which three are the exponent and three the fraction. It has no sign
+// or NaN, and no pattern stands for infinity. As in IEEE 754, a zero exponent marks the subnormals.
 //
-// Every value is a whole number of eighths, and so is every sum of values. The page therefore does
-// all of its arithmetic in integers, where nothing is rounded by accident.
+// Every value is a whole number of eighths.
 import json { Json }
 
 pub const value_count = 64
@@ -28,11 +27,6 @@ pub fn Tiny.fraction(self) -> Int { @code % values_per_exponent }
 
 // A value is even if its last bit is 0, whether or not it's an even number.
 pub fn Tiny.is_even(self) -> Bool { @code % 2 == 0 }
-
-// The value this many places along the line, stopping at its ends.
-pub fn Tiny.neighbor(self, places: Int) -> Tiny {
-  Tiny { code: (@code + places).clamp(0, value_count - 1) }
-}
 
 // Bits are numbered from the last, which is bit 0.
 pub fn Tiny.has_bit(self, place: Int) -> Bool { (@code >> place) % 2 == 1 }

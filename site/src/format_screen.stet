@@ -3,6 +3,7 @@
 import ./format { Tiny, values_per_exponent }
 import ./number_line { NumberLine }
 import ./numerals { decimal }
+import ./picks { Pick }
 import ./viewport { Viewport }
 
 var chosen = Tiny { code: 41 }
@@ -17,9 +18,13 @@ pub view FormatScreen() {
           "eight steps from there. So each stretch of the line has eight values, and the further "
           "out it is, the wider its gaps."
         </p>
+        <p class="infinity">
+          "A result of 124 or more, which is halfway to 128, becomes ∞. That has its own place past "
+          "the end of the line. Here it has no bit pattern, and is never an operand."
+        </p>
         <p class="faint">
-          "A double works the same way, with 11 and 52 bits. It also has a sign, infinities and "
-          "NaNs, which this format leaves out."
+          "A double works the same way, with 11 and 52 bits. It also has a sign and NaNs, which "
+          "this format leaves out."
         </p>
       </div>
       <div class="decoder">
@@ -30,7 +35,13 @@ pub view FormatScreen() {
         <Formula tiny={@chosen}/>
       </div>
     </div>
-    <NumberLine home={Viewport.whole()} picked={@chosen} can_pick={true} on.pick={@chosen = value}/>
+    <NumberLine
+      home={Viewport.whole()}
+      picked={Pick.value(@chosen)}
+      can_pick={true}
+      can_pick_infinity={false}
+      on.pick={if value is :value(tiny) { @chosen = tiny }}
+    />
     <EveryValue/>
   </section>
 }

@@ -43,3 +43,13 @@ test "every value is listed in full, with the gap of its stretch" {
     "100 gap 1", "101 gap 2", "110 gap 4", "111 gap 8",
   ]
 }
+
+test "∞ is on the line, but has no bits to choose, and the screen says so" {
+  tab = open_format()
+  expect tab.has_text(css(".infinity"), "it has no bit pattern, and is never an operand")
+  click_value(tab, "∞")
+  expect bits(tab) == "101001" and tab.texts(css(".pin text")) == ["18"]
+  click_value(tab, "120")
+  tab.press("right")
+  expect bits(tab) == "111111" and picked(tab) == ["120"]
+}

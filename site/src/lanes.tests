@@ -88,7 +88,7 @@ test "Check brings both orders back from the closest zoom, and the line can then
   expect_workings_in_view(tab)
   tab.click("Show all")
   wait(2s)
-  expect shown(tab) == ("0", "960")
+  expect shown(tab) == ("0", "1088")
 }
 
 // Without a `pause`, the line is still flying when the next move comes, or Check.

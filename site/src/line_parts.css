@@ -11,6 +11,11 @@ text { font: 13px var(--mono); text-anchor: middle }
 .dot.even { fill: var(--ink) }
 .label { fill: var(--ink) }
 
+.past-the-end :is(.stub, path) { fill: none; stroke: var(--faint); stroke-width: 1.25 }
+.past-the-end .stub { stroke-dasharray: 2 3 }
+.past-the-end .bar { stroke: var(--ink); stroke-width: 3 }
+.past-the-end .label { font-size: 16px }
+
 .pin { color: var(--faint) }
 .pin.picked, .yours { color: var(--pick) }
 :is(.pin, .yours) > :is(line, circle) { fill: none; stroke: currentColor; stroke-width: 2 }

@@ -1,7 +1,8 @@
 // The pieces that the number line is drawn from. `axis` is how far down the line itself runs.
-import ./format { Eighths, Tiny }
+import ./format { Tiny }
+import ./numbers { Number }
 import ./numerals { decimal }
-import ./viewport { Scale, Viewport, character_width }
+import ./viewport { Scale, Viewport, break_point, character_width, infinity_point }
 
 // A band for each stretch that has one gap. The subnormals share theirs with the next exponent.
 pub view Bands(scale: Scale, axis: F64) {
@@ -47,15 +48,28 @@ pub view Ticks(scale: Scale, axis: F64) {
   }
 }
 
-// Marks the value that's picked, or the one that a click would pick.
-pub view Pin(scale: Scale, axis: F64, tiny: Tiny, is_picked: Bool) {
-  x = scale.x(tiny.eighths())
+// ∞ has no bits, so it gets a bar where a value has an even or an odd dot.
+pub view PastTheEnd(scale: Scale, axis: F64) {
+  (end, cut, x) = (scale.x(format.largest), scale.x(break_point), scale.x(infinity_point))
+
+  <g class="past-the-end">
+    <line class="stub" x1={end + 4.5} x2={cut} y1={axis} y2={axis}/>
+    <path d="M {cut - 2.0} {axis + 6.0} l 4 -12 m 4 0 l -4 12"/>
+    <line class="tick" x1={x} x2={x} y1="22" y2={axis}/>
+    <line class="bar" x1={x} x2={x} y1={axis - 5.0} y2={axis + 5.0}/>
+    if scale.has_room(x, "∞") { <text class="label" x={x} y={axis + 23.0}>"∞"</text> }
+  </g>
+}
+
+// Marks what's picked, or what a click would pick.
+pub view Pin(scale: Scale, axis: F64, number: Number, is_picked: Bool) {
+  x = scale.x_of(number)
   top = if is_picked { axis - 84.0 } else { axis - 42.0 }
 
   <g class="pin" class.picked={is_picked}>
     <line x1={x} x2={x} y1={top} y2={axis}/>
     <circle cx={x} cy={axis} r="9"/>
-    <Flag scale={scale} x={x} y={top} text={decimal(tiny.eighths())}/>
+    <Flag scale={scale} x={x} y={top} text={number.text()}/>
   </g>
 }
 
@@ -64,13 +78,13 @@ pub const yours_height = 28.0
 
 // Marks an answer that was given. The lanes fill the space above the line, so its flag hangs below
 // the labels, where it can't cover anything.
-pub view Yours(scale: Scale, axis: F64, point: Eighths) {
-  x = scale.x(point)
+pub view Yours(scale: Scale, axis: F64, number: Number) {
+  x = scale.x_of(number)
 
   <g class="yours">
     <circle cx={x} cy={axis} r="8"/>
     <line x1={x} x2={x} y1={axis + 29.0} y2={axis + 46.0}/>
-    <Flag scale={scale} x={x} y={axis + 46.0} text="yours: {decimal(point)}"/>
+    <Flag scale={scale} x={x} y={axis + 46.0} text="yours: {number.text()}"/>
   </g>
 }
 
@@ -91,12 +105,12 @@ pub view Flag(scale: Scale, x: F64, y: F64, text: Str) {
 pub view Overview(shown: Viewport, on.center: F64) {
   var is_held = false
 
-  fn center_on(pointer: PointerEvent) { on.center(pointer.x / pointer.width * F64(format.largest)) }
+  fn center_on(pointer: PointerEvent) { on.center(pointer.x / pointer.width * F64(infinity_point)) }
 
   <div class="overview" aria-hidden="true">
     <span>"0"</span>
     <svg
-      viewBox="0 0 {format.largest} 24"
+      viewBox="0 0 {infinity_point} 24"
       preserveAspectRatio="none"
       on.pointerdown={
         if event.button != 0 { return }
@@ -111,7 +125,8 @@ pub view Overview(shown: Viewport, on.center: F64) {
       for tiny in Tiny.all() key tiny.code {
         <line x1={tiny.eighths()} x2={tiny.eighths()} y1="6" y2="18"/>
       }
+      <line x1={infinity_point} x2={infinity_point} y1="6" y2="18"/>
     </svg>
-    <span>{decimal(format.largest)}</span>
+    <span>"∞"</span>
   </div>
 }

@@ -1,13 +1,15 @@
-// The zoomable line, which has a tick for every value in the format.
+// The zoomable line, which has a tick for every value in the format, and a place for ∞.
 import page
 import extra/gestures
 import extra/zoomable/buttons
-import ./format { Eighths, Tiny }
+import ./format
 import ./lanes { Lane, TrueTotal, lane_height }
-import ./line_parts { Bands, Overview, Pin, Ticks, Yours, yours_height }
+import ./line_parts { Bands, Overview, PastTheEnd, Pin, Ticks, Yours, yours_height }
+import ./numbers { Number }
 import ./numerals { decimal }
+import ./picks { Pick }
 import ./routes { Route }
-import ./viewport { Scale, Viewport }
+import ./viewport { Scale, Viewport, place }
 
 const flight_ms = 550.0
 const label_room = 30.0
@@ -17,14 +19,15 @@ const caption_room = 22.0
 // one can be on the page at a time, and the element whose id is "subject" says what it's showing.
 pub view NumberLine(
   home: Viewport,
-  picked: Tiny?,
+  picked: Pick?,
   can_pick: Bool,
-  on.pick: Tiny,
+  on.pick: Pick,
   on.confirm,
   routes: [Route] = [],
   true_total: Int? = none,
   is_answered: Bool = false,
-  yours: Eighths? = none,
+  yours: Number? = none,
+  can_pick_infinity: Bool = true,
 ) {
   var shown = Viewport.whole()
   var goal = Viewport.whole()
@@ -35,7 +38,11 @@ pub view NumberLine(
   live axis = caption_room + F64(max(routes.size, 2)) * lane_height + 8.0
   live height = @axis + label_room + if yours is none { 0.0 } else { yours_height }
   live scale = Scale { viewport: @shown, width: @width }
-  live hovered = if can_pick and @hover_x is some(x) { @scale.value_at(x) } else { none }
+  live hovered = if can_pick and @hover_x is some(x) {
+    pickable_at(@scale, x, can_pick_infinity)
+  } else {
+    none
+  }
 
   task measure {
     await page.watch_rect("#line", box => @width = box?.width else @width)
@@ -69,8 +76,8 @@ pub view NumberLine(
   task follow_pick {
     restart on picked
 
-    point = picked?.eighths() else return
-    if not @goal.has(point) { @goal = @goal.centered_on(F64(point)) }
+    number = picked?.number() else return
+    if not @goal.has(number) { @goal = @goal.centered_on(place(number)) }
   }
 
   fn jump(viewport: Viewport) { (@shown, @goal) = (viewport, viewport) }
@@ -80,8 +87,8 @@ pub view NumberLine(
   }
 
   fn zoom(factor: F64) {
-    anchor = if picked is some(tiny) and @goal.has(tiny.eighths()) {
-      F64(tiny.eighths())
+    anchor = if picked is some(pick) and @goal.has(pick.number()) {
+      place(pick.number())
     } else {
       @goal.middle()
     }
@@ -90,12 +97,13 @@ pub view NumberLine(
   }
 
   fn pick_at(x: F64) {
-    if can_pick and @scale.value_at(x) is some(tiny) { on.pick(tiny) }
+    if can_pick and pickable_at(@scale, x, can_pick_infinity) is some(pick) { on.pick(pick) }
   }
 
   fn step(by: Int) {
     if can_pick {
-      on.pick(picked?.neighbor(by) else @goal.first_value())
+      pick = picked?.neighbor(by) else Pick.value(@goal.first_value())
+      if can_pick_infinity or pick != :infinity { on.pick(pick) }
     } else {
       @goal = @goal.centered_on(@goal.middle() + F64(by) * @goal.span / 5.0)
     }
@@ -126,7 +134,10 @@ pub view NumberLine(
       aria-describedby="subject"
       aria-valuemin={if can_pick { some("0") } else { none }}
       aria-valuemax={if can_pick { some(decimal(format.largest)) } else { none }}
-      aria-valuenow={picked.map(it => decimal(it.eighths()))}
+      aria-valuenow={
+        if picked is some(:value(tiny)) { some(decimal(tiny.eighths())) } else { none }
+      }
+      aria-valuetext={if picked is some(:infinity) { some("infinity") } else { none }}
       on.pointerdown={if event.button == 0 { @pointers.press(event) }}
       on.pointermove={
         @hover_x = if event.touch { none } else { some(event.x) }
@@ -145,6 +156,7 @@ pub view NumberLine(
       <svg width="100%" height={@height} aria-hidden="true">
         <Bands scale={@scale} axis={@axis}/>
         <Ticks scale={@scale} axis={@axis}/>
+        <PastTheEnd scale={@scale} axis={@axis}/>
         if true_total is some(total) { <TrueTotal scale={@scale} total={total} axis={@axis}/> }
         for index, route in routes key index {
           <Lane
@@ -154,12 +166,12 @@ pub view NumberLine(
             axis={@axis}
           />
         }
-        if yours is some(point) { <Yours scale={@scale} axis={@axis} point={point}/> }
-        if @hovered is some(tiny) and @hovered != picked {
-          <Pin scale={@scale} axis={@axis} tiny={tiny} is_picked={false}/>
+        if yours is some(number) { <Yours scale={@scale} axis={@axis} number={number}/> }
+        if @hovered is some(pick) and @hovered != picked {
+          <Pin scale={@scale} axis={@axis} number={pick.number()} is_picked={false}/>
         }
-        if picked is some(tiny) {
-          <Pin scale={@scale} axis={@axis} tiny={tiny} is_picked={true}/>
+        if picked is some(pick) {
+          <Pin scale={@scale} axis={@axis} number={pick.number()} is_picked={true}/>
         }
       </svg>
     </div>
@@ -187,6 +199,11 @@ view Legend(has_routes: Bool, has_total: Bool) {
     if has_total { <li><i class="total"></i>"true total"</li> }
     <li class="hint">"Drag to pan. Pinch or Ctrl-scroll to zoom."</li>
   </ul>
+}
+
+fn pickable_at(scale: Scale, x: F64, can_pick_infinity: Bool) -> Pick? {
+  pick = try scale.pick_at(x)
+  if can_pick_infinity or pick != :infinity { pick } else { none }
 }
 
 // Where a turn of the wheel takes the line, or none if it's left to scroll the page.

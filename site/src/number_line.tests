@@ -24,7 +24,21 @@ test "a click picks a value, and the arrow keys move to its neighbors" {
   expect picked(tab) == ["64"]
   tab.press("left")
   expect picked(tab) == ["60"]
-  for _ in 0..12 { tab.press("right") }
+  for _ in 0..8 { tab.press("right") }
+  expect picked(tab) == ["120"]
+  for _ in 0..4 { tab.press("right") }
+  expect picked(tab) == ["∞"]
+}
+
+test "∞ is set apart past the last value, and a click picks it, on a phone too" {
+  tab = open_whole_line()
+  tab.resize(each(320, 1280), 700)
+  wait(1s)
+  dots = tab.bounding_boxes(css(".dot")).map(box => box.x + box.width / 2.0)
+  expect tab.bounding_box(css(".past-the-end .bar")).x - dots[63] > 1.5 * (dots[63] - dots[62])
+  click_value(tab, "∞")
+  expect picked(tab) == ["∞"]
+  tab.click("Previous value")
   expect picked(tab) == ["120"]
 }
 
@@ -81,7 +95,7 @@ test "pressing the overview moves the line there" {
   tab.point_at(css(".overview svg"), 950.0, 10.0)  // The overview is measured in eighths.
   tab.pointer_down()
   tab.pointer_up()
-  expect labels(tab) == ["96", "104", "112", "120"]
+  expect labels(tab) == ["104", "112", "120", "∞"]
 }
 
 // The test browser's wheel events never say that Ctrl or Meta is held, so this makes its own.
@@ -147,7 +161,7 @@ test "a pick's number slides inward at either end of the line, and is never cut 
 
 test "the plus and minus keys zoom, unless they're meant for the browser" {
   tab = open_whole_line()
-  for (key, span) in [("=", "480"), ("ctrl+-", "480"), ("-", "960")] {
+  for (key, span) in [("=", "544"), ("ctrl+-", "544"), ("-", "1088")] {
     tab.press_in(css("#line"), key)
     wait(1s)
     expect tab.attribute(css(".window"), "width") == span

@@ -2,6 +2,7 @@
 import json { Json }
 import ./beliefs { Belief, Method }
 import ./format { Eighths }
+import ./numbers { Number }
 import ./numerals
 import ./paper
 import ./rounding
@@ -19,7 +20,7 @@ pub table Closer | label: Str {
   neither        | "Neither"
 }
 
-pub type Answer = number(Eighths) | choice(Closer)
+pub type Answer = number(Eighths) | choice(Closer) | infinity
 
 pub Kind is Json
 pub Question is Json
@@ -28,18 +29,29 @@ pub Answer is Json
 
 pub fn Answer.text(self) -> Text {
   claim if self is :number(point) { numerals.billionths(result) == some(125_000_000 * point) }
+  claim if self == :infinity { result == "∞" }
 
   match self {
     :number(point) => numerals.decimal(point)
     :choice(closer) => closer.label
+    :infinity => "∞"
   }
 }
 
-// Whether the page lets someone give this answer. Only values can be clicked.
+// Returns none for a choice of order.
+pub fn Answer.to_number(self) -> Number? {
+  match self {
+    :number(point) => Number.from_eighths(point)
+    :choice(_) => none
+    :infinity => Number.infinity
+  }
+}
+
+// Whether the page lets someone give this answer. Only values and ∞ can be clicked.
 pub fn Answer.can_be_given(self) -> Bool {
   match self {
     :number(point) => format.is_value(point)
-    :choice(_) => true
+    :choice(_) | :infinity => true
   }
 }
 
@@ -179,7 +191,7 @@ pub proof fn marks_agree_with_workings(example: Example, method: Method) {
       :choice(:as_written) => (a - total).abs() < (b - total).abs()
       :choice(:reordered) => (b - total).abs() < (a - total).abs()
       :choice(:neither) => a == b or a + b == 2 * total
-      :number(_) => false
+      :number(_) | :infinity => false
     }
   }
 }

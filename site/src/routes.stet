@@ -1,6 +1,6 @@
 // The workings that are drawn on the line, each in a lane of its own.
 import ./beliefs { Belief }
-import ./format { Eighths }
+import ./numbers { Number }
 import ./numerals { decimal }
 import ./paper
 import ./questions { Answer, Closer, Example }
@@ -73,20 +73,22 @@ fn order_route(example: Example, order: Closer, working: Working) -> Route {
 }
 
 // The number that was given, unless one of the answer's two workings already ends there.
-pub fn stray_pick(example: Example, given: Answer) -> Eighths? {
-  claim if result is some(point) { given == :number(point) }
-  claim if given is :number(point) {
-    (result is none) == for_answer(example, given).any(route => route.working.result() == point)
+pub fn stray_pick(example: Example, given: Answer) -> Number? {
+  claim result is none or result == given.to_number()
+  claim if given.to_number() is some(number) {
+    (result is none) == for_answer(example, given)
+      .any(route => Number.from_eighths(route.working.result()) == number)
   }
 
   // Neither a right answer nor one that's put down to a belief is ever marked a second time.
-  claim if example.question.kind == :result and given is :number(_) {
+  claim if example.question.kind == :result and given is not :choice(_) {
     (result is not none) == (example.diagnose(given) == :unexplained)
   }
 
-  :number(point) = given else return none
-  is_drawn = for_answer(example, given).any(route => route.working.result() == point)
-  if is_drawn { none } else { point }
+  number = try given.to_number()
+  is_drawn =
+    for_answer(example, given).any(route => Number.from_eighths(route.working.result()) == number)
+  if is_drawn { none } else { number }
 }
 
 // The right working and one belief's, leaving out any that runs off the line.

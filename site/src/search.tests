@@ -1,5 +1,6 @@
 import ./helpers { examples }
 import ./viewport { Viewport }
+import ./numbers
 
 fn size(example: Example) -> Int {
   example.question.sum.text().bytes.count(byte => byte.is_digit())
@@ -72,7 +73,9 @@ test "the line opens on every step of every working, with its answer's gap wide 
     home = Viewport.around(example.landmarks())
     hops = workings(example).flat_map(working => working.hops())
     points = hops.flat_map(hop => [hop.from, hop.exact, hop.kept]).sorted()
-    expect points.all(point => example.landmarks().has(point) and home.has(point))
+    expect points.all(
+      point => example.landmarks().has(point) and home.has(numbers.Number.from_eighths(point))
+    )
     expect points[points.size - 1] - points[0]
       <= 24 * format.gap_at(example.working(:right).result())
   }

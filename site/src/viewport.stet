@@ -1,7 +1,9 @@
 // The stretch of the line that's on screen, and where things fall in it. Floats are fine here,
 // since they only place the drawing. No number that's shown comes from one.
 import ./format { Eighths, Tiny }
+import ./numbers { Number }
 import ./numerals
+import ./picks { Pick }
 
 // The pixels kept clear at each end, so that the labels there aren't cut off.
 pub const margin = 26.0
@@ -9,9 +11,21 @@ pub const margin = 26.0
 // The width of one character of a label, which is set in a monospace font.
 pub const character_width = 8.0
 
+// Past the last value comes a break in the line, and then ∞. These are their places, in eighths.
+pub const break_point = 126 * 8
+pub const infinity_point = 136 * 8
+
 const label_spacing = 7.0
-const widest = 960.0
+const widest = F64(infinity_point)
 const narrowest = 6.0
+
+// Where a number is drawn, in eighths.
+pub fn place(number: Number) -> F64 {
+  match number {
+    :finite(parts) => F64(parts) / F64(numbers.parts_per_eighth)
+    :infinity => F64(infinity_point)
+  }
+}
 
 // `from` and `span` are in eighths.
 pub type Viewport { pub readonly from: F64, pub readonly span: F64 }
@@ -25,19 +39,20 @@ pub fn Viewport.new(from: F64, span: F64) -> Viewport {
 pub fn Viewport.whole() -> Viewport { Viewport(0.0, widest) }
 
 // Shows the points with room to spare. The ends snap to every fourth value, so that the framing
-// doesn't give away which value is the answer.
+// doesn't give away which value is the answer. For that, ∞ counts as the value after the last.
 pub fn Viewport.around(points: [Eighths]) -> Viewport {
   lowest = format.below(points.min() else 0).code
   highest = format.above(points.max() else format.largest).code
   from = Tiny { code: max(lowest - 1, 0).round_down(4) }.eighths()
-  to = Tiny { code: min((highest + 1).round_up(4), format.value_count - 1) }.eighths()
+  last = (highest + 1).round_up(4)
+  to = if last < format.value_count { Int(Tiny { code: last }.eighths()) } else { infinity_point }
   Viewport(F64(from), F64(to - from))
 }
 
 pub fn Viewport.can_zoom_in(self) -> Bool { @span > narrowest }
 pub fn Viewport.can_zoom_out(self) -> Bool { @span < widest }
 
-pub fn Viewport.has(self, point: Eighths) -> Bool { @from <= F64(point) <= @from + @span }
+pub fn Viewport.has(self, number: Number) -> Bool { @from <= place(number) <= @from + @span }
 
 pub fn Viewport.first_value(self) -> Tiny {
   format.above(@from.ceil().to_int_clamped(0, format.largest))
@@ -63,9 +78,9 @@ pub data Scale { viewport: Viewport, width: F64 }
 
 fn Scale.pixels_an_eighth(self) -> F64 { max(@width - 2.0 * margin, 1.0) / @viewport.span }
 
-pub fn Scale.x(self, point: Int) -> F64 {
-  margin + (F64(point) - @viewport.from) * @pixels_an_eighth()
-}
+fn Scale.x_at(self, point: F64) -> F64 { margin + (point - @viewport.from) * @pixels_an_eighth() }
+pub fn Scale.x(self, point: Int) -> F64 { @x_at(F64(point)) }
+pub fn Scale.x_of(self, number: Number) -> F64 { @x_at(place(number)) }
 
 pub fn Scale.point_at(self, x: F64) -> F64 { @viewport.from + (x - margin) / @pixels_an_eighth() }
 
@@ -74,9 +89,11 @@ pub fn Scale.values(self) -> List<Tiny> {
   Tiny.all().filter(tiny => 0.0 <= @x(tiny.eighths()) <= @width)
 }
 
-// The value that a click here means, which is never one that's out of sight.
-pub fn Scale.value_at(self, x: F64) -> Tiny? {
-  @values().min_by(tiny => (@x(tiny.eighths()) - x).abs().ordered_bits())
+// What a click here means, which is never something that's out of sight.
+pub fn Scale.pick_at(self, x: F64) -> Pick? {
+  var in_sight = @values().map(tiny => Pick.value(tiny))
+  if @x(infinity_point) <= @width { in_sight.push(:infinity) }
+  in_sight.min_by(pick => (@x_of(pick.number()) - x).abs().ordered_bits())
 }
 
 // The viewport after a gesture that has moved by `dx` to `x`, and spread by `factor`.

@@ -1,7 +1,7 @@
 import ./helpers { point, tiny }
 
-// With these 1,012 pixels, the whole line has one pixel for each eighth.
-fn scale_of(viewport: Viewport) -> Scale { Scale { viewport, width: 960.0 + 2.0 * margin } }
+// With these 1,140 pixels, the whole line has one pixel for each eighth.
+fn scale_of(viewport: Viewport) -> Scale { Scale { viewport, width: 1088.0 + 2.0 * margin } }
 
 fn labels(scale: Scale) -> Text {
   scale.labeled().map(it => numerals.decimal(it.eighths())).join(" ")
@@ -15,16 +15,18 @@ test "the whole line has every value, to scale" {
 
 test "a click on a value's tick means that value, however the line is zoomed" (a: Tiny, b: Tiny) {
   scale = scale_of(Viewport.around([a.eighths(), b.eighths()]))
-  expect scale.viewport.has(a.eighths()) and scale.viewport.has(b.eighths())
+  expect scale.viewport.has(Pick.value(a).number()) and scale.viewport.has(Pick.value(b).number())
   for value in scale.values() {
-    expect scale.value_at(scale.x(value.eighths())) == some(value)
+    expect scale.pick_at(scale.x(value.eighths())) == some(:value(value))
   }
 }
 
 test "a click between two ticks means the nearer" {
   scale = scale_of(Viewport.whole())
-  expect scale.value_at(scale.x(point("67.875"))) == some(tiny("64"))
-  expect scale.value_at(scale.x(point("68.125"))) == some(tiny("72"))
+  expect scale.pick_at(scale.x(point("67.875"))) == some(:value(tiny("64")))
+  expect scale.pick_at(scale.x(point("68.125"))) == some(:value(tiny("72")))
+  expect scale.pick_at(scale.x(127 * 8)) == some(:value(tiny("120")))
+  expect scale.pick_at(scale.x(129 * 8)) == some(:infinity)
 }
 
 test "framing snaps outward to every fourth value" {
@@ -48,7 +50,7 @@ test "no run of gestures loses the line" (gestures: List<(i16, i16, u8)>) {
 }
 
 test "labels thin out where values crowd, and all come back on zooming in" {
-  expect labels(Scale { viewport: Viewport.whole(), width: 352.0 }) == "0 8 16 32 48 64 80 96 112"
+  expect labels(Scale { viewport: Viewport.whole(), width: 392.0 }) == "0 8 16 32 48 64 80 96 112"
   expect labels(scale_of(Viewport(0.0, 6.0))) == "0 0.125 0.25 0.375 0.5 0.625 0.75"
 }
 

@@ -27,6 +27,7 @@ pub fn headline(example: Example, given: Answer) -> Text {
 pub fn outcome(example: Example) -> Text {
   claim match example.answer_by(:right) {
     :number(point) => result.ends_with(" {decimal(point)}.")
+    :infinity => result.ends_with(" ∞.")
     :choice(closer) => result.starts_with("{closer.label} is closer.")
   }
 
