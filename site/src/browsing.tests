@@ -56,3 +56,13 @@ pub fn set_drill(tab: BrowserTab, attempts: List<Attempt>, open: Example?, is_he
   tab.store(:local, "drill", saved, is_heard: is_heard)
   wait(1s)
 }
+
+// Builds a sum such as "(16 + 1) − 3" from the workbench's menus.
+pub fn enter_sum(tab: BrowserTab, text: Str) {
+  bare = text.replace("(", "").replace(")", "")
+  words = bare.words().list()
+  toggle = if words.size > 3 { "Add a step" } else { "Remove a step" }
+  if tab.is_visible(toggle) { tab.click(toggle) }
+  menus = ["First number", "First operation", "Second number", "Second operation", "Third number"]
+  for index, word in words { tab.type(menus[index], word) }
+}

@@ -23,6 +23,7 @@ text { fill: var(--ink); font: 13px var(--mono); text-anchor: middle }
 .exact, .ring { fill: var(--sheet); stroke: var(--good); stroke-width: 2 }
 .point { fill: var(--sheet); stroke: var(--ink); stroke-width: 1.25 }
 .point.even { fill: var(--ink) }
+.bar { stroke: var(--ink); stroke-width: 3 }
 .kept .value { fill: var(--good); font-weight: 700 }
 
 .binary .mono { color: var(--ink) }

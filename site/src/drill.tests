@@ -175,14 +175,14 @@ test "practice goes round all four beliefs, and never asks for more than five di
 }
 
 fn nearest_or_lower(exact: Int) -> Int {
-  values = Tiny.all().map(it => Int(it.eighths()))
+  values = Tiny.all().map(it => Int(it.parts()))
   values.min_by(value => ((value - exact).abs(), value)) else panic("there are no values")
 }
 
 // Where someone ends up who sends every tie to the lower neighbor, and is otherwise right.
 fn going_down(sum: Sum) -> Int {
-  middle = nearest_or_lower(sum.start.eighths() + sum.first.change())
-  nearest_or_lower(middle + (sum.second?.change() else 0))
+  middle = nearest_or_lower(sum.first.applied_to(sum.start.parts()))
+  nearest_or_lower(sum.second?.applied_to(middle) else middle)
 }
 
 fn play_going_down(edit drill: Drill, seed: Int) {
@@ -191,7 +191,7 @@ fn play_going_down(edit drill: Drill, seed: Int) {
   miss = (going_down(sum) - sum.true_total()).abs()
   other_miss = (going_down(sum.reordered()) - sum.true_total()).abs()
   answer: Answer = match example.question.kind {
-    :result => :number(going_down(sum))
+    :result => :number(going_down(sum) / 64)
     :order if miss == other_miss => :choice(:neither)
     :order => :choice(if miss < other_miss { :as_written } else { :reordered })
   }
@@ -211,9 +211,10 @@ test "someone who always breaks ties downward doesn't have all four ruled out" {
 // "up", "down" or "none" for each step of the right working, by the way that its tie goes.
 fn ties_in(example: Example) -> List<Text> {
   example.working(:right).hops().map(hop => {
-    lower = nearest_or_lower(hop.exact)
-    is_tie = lower < hop.exact and Tiny.all().any(it => it.eighths() == 2 * hop.exact - lower)
-    if not is_tie { "none" } else if hop.kept > hop.exact { "up" } else { "down" }
+    :finite(exact) = hop.exact else panic("a plain sum doesn't overflow")
+    lower = nearest_or_lower(exact)
+    is_tie = lower < exact and Tiny.all().any(it => it.parts() == 2 * exact - lower)
+    if not is_tie { "none" } else if hop.kept.is_above(hop.exact) { "up" } else { "down" }
   })
 }
 

@@ -2,33 +2,34 @@
 // decimals, and compare them with the proved workings.
 import test_tabs { BrowserTab, css }
 import ./beliefs { Method }
-import ./browsing { open_page, set_drill }
+import ./browsing { enter_sum, open_page, set_drill }
 import ./coach { Attempt }
 import ./format
 import ./helpers { examples, numbers_in, sum }
+import ./numbers { Number }
 import ./questions { Answer, Example }
 import ./sums { Sum, Working }
 
 with test_tabs
 
-fn shown(tab: BrowserTab, selector: Str) -> List<Int> {
+fn shown(tab: BrowserTab, selector: Str) -> List<Number> {
   tab.texts(css(selector)).flat_map(text => numbers_in(text))
 }
 
-fn terms(of: Sum) -> List<Int> {
-  var all: List<Int> = [of.start.eighths(), of.first.operand.eighths()]
-  if of.second is some(second) { all.push(second.operand.eighths()) }
+fn terms(of: Sum) -> List<Number> {
+  var all: List<Number> = [of.start.number(), of.first.operand.number()]
+  if of.second is some(second) { all.push(second.operand.number()) }
   all
 }
 
 fn expect_close_ups(tab: BrowserTab, workings: [Working]) {
   hops = workings.flat_map(working => working.hops())
   expect shown(tab, ".close-up h3")
-    == hops.flat_map(hop => [Int(hop.from), hop.step.operand.eighths(), hop.exact])
+    == hops.flat_map(hop => [hop.from, hop.step.operand.number(), hop.exact])
 
-  expect shown(tab, ".neighbor.kept .value") == hops.map(hop => Int(hop.kept))
+  expect shown(tab, ".neighbor.kept .value") == hops.map(hop => hop.kept)
   rounded = hops.filter(hop => hop.exact != hop.kept)
-  expect shown(tab, ".close-up svg > text") == rounded.map(hop => Int(hop.exact))
+  expect shown(tab, ".close-up svg > text") == rounded.map(hop => hop.exact)
 }
 
 // Answers from the keyboard, and checks each place where the pick is shown on the way.
@@ -41,11 +42,11 @@ fn give(tab: BrowserTab, answer: Answer) {
     }
     :number(point) => {
       tab.press_in(css("#line"), "right")
-      for _ in format.below(shown(tab, ".blank")[0]).code..format.below(point).code {
+      for _ in helpers.tiny(tab.texts(css(".blank"))[0]).code..format.below(point).code {
         tab.click("Next value")
       }
 
-      expect shown(tab, ".blank, .pin.picked text, .reading b") == [point, point, point]
+      expect shown(tab, ".blank, .pin.picked text, .reading b") == [Number.from_eighths(point); 3]
     }
   }
 
@@ -64,7 +65,7 @@ fn expect_result_explained(tab: BrowserTab, example: Example) {
 fn expect_order_explained(tab: BrowserTab, example: Example) {
   written = example.question.sum
   (a, b) = (example.working(:right), example.reordered_working(:right))
-  expect shown(tab, "#subject") == [written.true_total()]
+  expect shown(tab, "#subject") == [:finite(written.true_total())]
   expect shown(tab, ".orders .mono") == terms(written) + terms(written.reordered())
   expect tab.texts(css(".orders .right span")) == [example.answer_by(:right).text()]
   expect shown(tab, ".lane .flag") == [a.result(), b.result()]
@@ -119,16 +120,10 @@ test "the workbench shows the longest numbers in full" {
   tab = open_page()
   tab.click("Workbench")
   for text in ["(0.125 + 1.375) + 0.375", "(112 + 1.875) − 0.625", "(0.375 + 104) − 104"] {
-    words = text.replace("(", "").replace(")", "").words().list()
-    for index, menu in [
-      "First number", "First operation", "Second number", "Second operation", "Third number",
-    ] {
-      tab.type(menu, words[index])
-    }
-
+    enter_sum(tab, text)
     workings = Method.all().filter_map(method => sum(text).work(method))
-    expect shown(tab, ".result b") == workings.map(working => Int(working.result()))
-    expect shown(tab, ".result.right small") == [sum(text).true_total()]
+    expect shown(tab, ".result b") == workings.map(working => working.result())
+    expect shown(tab, ".result.right small") == [:finite(sum(text).true_total())]
     expect shown(tab, ".lane .flag") == [workings[0].result(), workings[3].result()]
     expect_close_ups(tab, workings[..1])
   }

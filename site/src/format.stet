@@ -3,6 +3,7 @@
 //
 // Every value is a whole number of eighths.
 import json { Json }
+import ./numbers { Number, OnLine }
 
 pub const value_count = 64
 pub const values_per_exponent = 8
@@ -43,6 +44,9 @@ pub fn Tiny.eighths(self) -> Eighths {
 
   @significand() * gap_for(@exponent())
 }
+
+pub fn Tiny.parts(self) -> OnLine { numbers.parts_per_eighth * @eighths() }
+pub fn Tiny.number(self) -> Number { :finite(@parts()) }
 
 // The distance in eighths between neighbors that have this exponent.
 pub table gap_for(exponent: Int) -> Int {

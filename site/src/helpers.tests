@@ -2,6 +2,7 @@
 import ./beliefs { Belief }
 import ./coach
 import ./format { Eighths, Tiny }
+import ./numbers { Number }
 import ./questions { Example, Kind, Question }
 import ./search { Request }
 import ./sums { Operator, Step, Sum }
@@ -27,13 +28,18 @@ fn step(symbol: Str, operand: Str) -> Step {
   Step { operator: if symbol == "+" { Operator.plus } else { :minus }, operand: tiny(operand) }
 }
 
-// The numbers in some text, in eighths. It panics at one that has been shortened to something else.
-pub fn numbers_in(text: Str) -> List<Int> {
-  words = text.replace("(", " ").replace(")", " ").replace("−", "-").words().list()
-  words.filter_map(word => word.trim_chars(ascii_set(".,:?")).to_float()).map(number => {
-    if (number * 8.0).floor() != number * 8.0 { panic("{number} isn't exact") }
-    (number * 8.0).to_int() else panic("{number} is too large")
-  })
+// It panics at a number that has been shortened to something else.
+pub fn number(text: Str) -> Number {
+  if text == "∞" { return :infinity }
+  parts = 512.0 * (text.to_float() else panic("{text} isn't a number"))
+  if parts.floor() != parts { panic("{text} isn't exact") }
+  :finite(parts.to_int() else panic("{text} is too large"))
+}
+
+pub fn numbers_in(text: Str) -> List<Number> {
+  spaced = text.replace("(", " ").replace(")", " ").replace("−", "-")
+  words = spaced.words().list().map(word => word.trim_chars(ascii_set(".,:?")))
+  words.filter(word => word == "∞" or word.to_float() is not none).map(word => number(word))
 }
 
 pub fn example(kind: Kind, text: Str, target: Belief) -> Example {

@@ -1,9 +1,10 @@
 // Draws a working as a staircase. Each step runs level to its exact result, and then drops to what
 // was kept, so any slant is rounding.
 import ./line_parts { Flag }
+import ./numbers { parts_per_eighth }
 import ./routes { Route }
 import ./sums { Hop }
-import ./viewport { Scale }
+import ./viewport { Scale, break_point }
 
 pub const lane_height = 98.0
 const row_height = 25.0
@@ -12,7 +13,7 @@ pub view Lane(scale: Scale, route: Route, top: F64, axis: F64) {
   hops = route.working.hops()
   first_row = top + if hops.size == 1 { 34.0 } else { 22.0 }
   last_row = first_row + F64(hops.size) * row_height
-  landing = scale.x(route.working.result())
+  landing = scale.x_of(route.working.result())
 
   <g class="lane {route.tone.name}">
     <line class="drop" x1={landing} x2={landing} y1={last_row} y2={axis}/>
@@ -25,7 +26,7 @@ pub view Lane(scale: Scale, route: Route, top: F64, axis: F64) {
 }
 
 view Stair(scale: Scale, hop: Hop, y: F64) {
-  (from, exact, kept) = (scale.x(hop.from), scale.x(hop.exact), scale.x(hop.kept))
+  (from, exact, kept) = (scale.x_of(hop.from), scale.x_of(hop.exact), scale.x_of(hop.kept))
 
   <line class="run" x1={from} x2={exact} y1={y} y2={y}/>
   <line class="rounding" x1={exact} x2={kept} y1={y} y2={y + row_height}/>
@@ -39,9 +40,10 @@ view Stair(scale: Scale, hop: Hop, y: F64) {
   }
 }
 
-// Where the sum would end if nothing were rounded.
+// Where the sum would end if nothing were rounded. A total past the break is drawn there, and
+// not at ∞, since any value is closer to it than ∞ is.
 pub view TrueTotal(scale: Scale, total: Int, axis: F64) {
-  x = scale.x(total)
+  x = scale.x_at(min(F64(total) / F64(parts_per_eighth), F64(break_point)))
 
   <line class="true-total" x1={x} x2={x} y1="22" y2={axis}/>
 }

@@ -3,7 +3,8 @@ import test_tabs { BrowserTab, css, wait }
 import ./browsing { answer, open_at, open_page, set_drill, x_of_label }
 import ./coach { Attempt }
 import ./format { Tiny }
-import ./helpers { examples, numbers_in, point }
+import ./helpers { examples, number, numbers_in, point }
+import ./numbers { Number }
 
 with test_tabs
 
@@ -142,9 +143,14 @@ test "however the line was moved, Check brings back the opening view, with both 
   }
 }
 
+// ∞ is drawn where 136 would be.
+fn eighths(of: Number) -> F64 {
+  if of is :finite(parts) { F64(parts) / 64.0 } else { 136.0 * 8.0 }
+}
+
 // Expects the line to show where the pick is: by a working that ends there, or else by a mark that
 // is in the right place, is whole, and covers no words.
-fn expect_pick_shown(tab: BrowserTab, pick: Int) {
+fn expect_pick_shown(tab: BrowserTab, pick: Number) {
   endings = tab.texts(css(".lane .flag")).flat_map(text => numbers_in(text))
   expect endings.size == 2
   if endings.has(pick) {
@@ -156,8 +162,8 @@ fn expect_pick_shown(tab: BrowserTab, pick: Int) {
 
   // The first working ends at a known number, and so does the second.
   rings = tab.bounding_boxes(css(".landing, .yours circle")).map(box => box.x + box.width / 2.0)
-  unit = (rings[1] - rings[0]) / F64(endings[1] - endings[0])
-  expect rings[2].is_near(rings[0] + F64(pick - endings[0]) * unit, 1.0)
+  unit = (rings[1] - rings[0]) / (eighths(endings[1]) - eighths(endings[0]))
+  expect rings[2].is_near(rings[0] + (eighths(pick) - eighths(endings[0])) * unit, 1.0)
 
   (line, flag) = (tab.bounding_box(css("#line")), tab.bounding_box(css(".yours .flag")))
   expect flag.x >= line.x and flag.x + flag.width <= line.x + line.width
@@ -175,12 +181,15 @@ test "whatever is picked, the line shows where it is and covers no caption, on a
   example = helpers.example(:result, "(16 + 1) + 1.5", :chopping)
   for text in ["12", "15", "16", "18", "20", "22"] {
     set_drill(tab, [Attempt { example, answer: :number(point(text)) }], none)
-    expect_pick_shown(tab, point(text))
+    expect_pick_shown(tab, number(text))
   }
 
   tab.click("Show all")
   for tiny in Tiny.all() {
     set_drill(tab, [Attempt { example, answer: :number(tiny.eighths()) }], none)
-    expect_pick_shown(tab, tiny.eighths())
+    expect_pick_shown(tab, tiny.number())
   }
+
+  set_drill(tab, [Attempt { example, answer: :infinity }], none)
+  expect_pick_shown(tab, :infinity)
 }

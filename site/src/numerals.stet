@@ -1,5 +1,5 @@
 // How numbers are written. All of it starts from integers, so no digit is ever dropped.
-import ./format { Eighths, Tiny }
+import ./format { Tiny }
 import ./numbers { one, parts_per_eighth }
 
 // A part is 0.001953125, so nine places are always enough.
@@ -65,10 +65,12 @@ pub fn bits(tiny: Tiny) -> Text {
   "{tiny.exponent().to_radix(2, width: 3)} {tiny.fraction().to_radix(2, width: 3)}"
 }
 
-// The point in binary, split into the four significant bits that fit and the rest, which don't.
-pub fn binary_cut(point: Eighths) -> (Text, Text) {
-  whole = (point / 8).to_radix(2)
-  var digits = "{whole}.{(point % 8).to_radix(2, width: 3)}"
+// A number in binary, split into the four bits that fit and the rest, which don't.
+pub fn binary_cut(parts: Int) -> (Text, Text) {
+  require parts >= 0
+
+  whole = (parts / one).to_radix(2)
+  var digits = "{whole}.{(parts % one).to_radix(2, width: most_places)}"
   cut = if whole.size >= 4 { 4 } else { 5 }  // The binary point takes up a place.
   while digits.size > cut and digits.size > whole.size and not digits.ends_with("1") {
     digits.truncate(digits.size - 1)

@@ -39,18 +39,20 @@ test "every value's six bits are written in full" {
   }
 }
 
-expect binary_cut(19 * 8) == ("1001", "1")
-expect binary_cut(100 * 8) == ("1100", "100")
-expect binary_cut(76) == ("1001", ".1")
-expect binary_cut(27) == ("11.01", "1")
+expect binary_cut(19 * one) == ("1001", "1")
+expect binary_cut(100 * one) == ("1100", "100")
+expect binary_cut(76 * parts_per_eighth) == ("1001", ".1")
+expect binary_cut(27 * parts_per_eighth) == ("11.01", "1")
+expect binary_cut(96) == ("0.001", "1")
 
+// A step of the right working is never finer than a 64th, which is eight parts.
 test "the binary digits are exact, and those after the cut are just what doesn't fit" {
-  for point in 0..=format.largest {
-    (kept, rest) = binary_cut(point)
+  for parts in 0..124 * one by 8 {
+    (kept, rest) = binary_cut(parts)
     digits = kept + rest
     (whole, places) = digits.cut('.')
-    expect "{whole}{(places else "").pad_end(3, fill: '0')}".parse_digits(2) == some(point)
-    expect point < 8 or kept.replace(".", "").size == 4
-    expect rest.has('1') == not format.is_value(point)
+    expect "{whole}{(places else "").pad_end(9, fill: '0')}".parse_digits(2) == some(parts)
+    expect kept.replace(".", "").size == 4
+    expect rest.has('1') == not numbers.Number.finite(parts).is_value()
   }
 }

@@ -1,21 +1,25 @@
 // What a sum comes to on paper, by the brief's rule and by each belief in README.md's table. The
-// code is proved against this, and none of it is built into the page.
+// code is proved against this, and none of it is built into the page. It counts in 512ths.
 //
 // It repeats some of sums.stet on purpose. If it called those helpers, one slip would change both.
 // It does share the ways to round one number, since their own claims leave each a single answer.
 import ./beliefs { Belief, Method }
 import ./format { Eighths }
+import ./numbers { Number }
 import ./questions { Answer, Question }
 import ./rounding
-import ./sums { Step, Sum, Working }
+import ./sums { Hop, Step, Sum, Working }
+
+const last_value = 120 * 512
+const overflow = 124 * 512
 
 pub spec fn after(from: Int, step: Step) -> Int {
-  size = step.operand.eighths()
+  size = step.operand.parts()
   if step.operator == :plus { from + size } else { from - size }
 }
 
 // The exact result of the first step.
-pub spec fn opening(sum: Sum) -> Int { after(sum.start.eighths(), sum.first) }
+pub spec fn opening(sum: Sum) -> Int { after(sum.start.parts(), sum.first) }
 
 pub spec fn true_total(sum: Sum) -> Int {
   if sum.second is some(second) { after(opening(sum), second) } else { opening(sum) }
@@ -30,71 +34,112 @@ pub spec fn largest_number(sum: Sum) -> Eighths {
   max(sum.start.eighths(), max(sum.first.operand.eighths(), third))
 }
 
-// What a method carries on with after a step, or none if that step left the line.
-pub spec fn carried(sum: Sum, method: Method, exact: Int) -> Int? {
-  if exact < 0 or exact > format.largest { return none }
+// What a method carries on with after a step, or none if that step went below zero.
+pub spec fn carried(sum: Sum, method: Method, exact: Int) -> Number? {
+  if exact < 0 { return none }
+  if method == :mistaken(:round_at_end) { return Number.finite(exact) }
+  if method == :mistaken(:even_spacing) {
+    spaced = rounding.evenly_spaced(exact, largest_number(sum))
+    return if spaced > last_value { Number.infinity } else { Number.finite(spaced) }
+  }
+
+  if exact >= overflow and method != :mistaken(:chopping) { return Number.infinity }
+  if exact > last_value { return Number.finite(last_value) }
   match method {
-    :right => rounding.nearest(exact).eighths()
-    :mistaken(:ties_up) => rounding.half_up(exact).eighths()
-    :mistaken(:chopping) => format.below(exact).eighths()
-    :mistaken(:round_at_end) => exact
-    :mistaken(:even_spacing) => rounding.evenly_spaced(exact, largest_number(sum))
+    :mistaken(:ties_up) => rounding.half_up(exact).number()
+    :mistaken(:chopping) => rounding.down(exact).number()
+    else => rounding.nearest(exact).number()
   }
 }
 
-// Where a method ends up, or none if any step left the line.
-pub spec fn outcome(sum: Sum, method: Method) -> Int? {
+// Where a method ends up, or none if any step went below zero.
+pub spec fn outcome(sum: Sum, method: Method) -> Number? {
   middle = carried(sum, method, opening(sum)) else return none
   if method == :mistaken(:round_at_end) { return carried(sum, :right, true_total(sum)) }
   second = sum.second else return middle
-  carried(sum, method, after(middle, second))
+  :finite(from) = middle else return middle
+  carried(sum, method, after(from, second))
+}
+
+spec fn is_exact(hop: Hop) -> Bool {
+  :finite(from) = hop.from else return hop.exact == :infinity
+  hop.exact is :finite(exact) and exact == after(from, hop.step)
 }
 
 // Whether this is the method's working of the sum, in every step and not just in its result.
 pub spec fn is_working(working: Working, sum: Sum, method: Method) -> Bool {
   first = working.first
-  opens =
-    first.from == sum.start.eighths() and first.step == sum.first and first.exact == opening(sum)
+  opens = first.from == sum.start.number() and first.step == sum.first and is_exact(first)
 
   second = working.second
     else return opens and sum.second is none and outcome(sum, method) == some(first.kept)
 
   opens
-    and carried(sum, method, first.exact) == some(first.kept)
+    and carried(sum, method, opening(sum)) == some(first.kept)
     and second.from == first.kept
     and sum.second == some(second.step)
-    and second.exact == after(second.from, second.step)
+    and is_exact(second)
     and outcome(sum, method) == some(second.kept)
 }
 
-// What someone who follows the method would answer, or none if their working leaves the line.
+// What someone who follows the method would answer, or none if their working goes below zero.
 pub spec fn answer(question: Question, method: Method) -> Answer? {
-  a = outcome(question.sum, method) else return none
-  if question.kind == :result { return :number(a) }
-  b = outcome(swapped(question.sum), method) else return none
+  written = outcome(question.sum, method) else return none
+  if question.kind == :result {
+    return if written is :finite(a) { Answer.number(a / 64) } else { Answer.infinity }
+  }
+
+  other = outcome(swapped(question.sum), method) else return none
   total = true_total(question.sum)
-  if (a - total).abs() < (b - total).abs() { return :choice(:as_written) }
-  if (b - total).abs() < (a - total).abs() { return :choice(:reordered) }
-  :choice(:neither)
+  match (written, other) {
+    (:finite(_), :infinity) => :choice(:as_written)
+    (:infinity, :finite(_)) => :choice(:reordered)
+    (:finite(a), :finite(b)) if (a - total).abs() < (b - total).abs() => :choice(:as_written)
+    (:finite(a), :finite(b)) if (b - total).abs() < (a - total).abs() => :choice(:reordered)
+    else => :choice(:neither)
+  }
 }
 
-spec fn is_tie(exact: Int) -> Bool {
-  0 <= exact <= format.largest and rounding.position(exact) == :halfway
+spec fn runs_past_120(sum: Sum, method: Method) -> Bool {
+  if outcome(sum, method) is none { return false }
+  if opening(sum) > last_value { return true }
+  carried(sum, method, opening(sum)) is some(:finite(middle))
+    and sum.second is some(second)
+    and after(middle, second) > last_value
 }
 
-// Whether either step of the right working lands halfway between two values.
+pub spec fn is_plain_sum(sum: Sum) -> Bool {
+  not runs_past_120(sum, :right)
+    and every belief: Belief { not runs_past_120(sum, :mistaken(belief)) }
+}
+
+// Whether it has nothing past 120, by any method and in any order that it asks about.
+pub spec fn is_plain(question: Question) -> Bool {
+  is_plain_sum(question.sum) and (question.kind == :result or is_plain_sum(swapped(question.sum)))
+}
+
+spec fn is_midway(exact: Int) -> Bool {
+  0 <= exact <= last_value and rounding.position(exact) == :halfway
+}
+
+spec fn is_tie(exact: Int) -> Bool { is_midway(exact) or exact == overflow }
+
+// Whether either step of the right working lands halfway between two values, or on 124.
 pub spec fn has_tie(sum: Sum) -> Bool {
-  middle = carried(sum, :right, opening(sum)) else return false
-  is_tie(opening(sum)) or (sum.second is some(second) and is_tie(after(middle, second)))
+  if is_tie(opening(sum)) { return true }
+  carried(sum, :right, opening(sum)) is some(:finite(middle))
+    and sum.second is some(second)
+    and is_tie(after(middle, second))
 }
 
-// Whether this asks for the result of one step, which is a tie whose even neighbor is the upper.
+// Whether this asks for the result of one step, which is a tie between two values whose even
+// neighbor is the upper.
 pub spec fn is_tie_going_up(question: Question) -> Bool {
   exact = opening(question.sum)
   question.kind == :result
     and question.sum.second is none
-    and is_tie(exact)
-    and format.above(exact).code % 2 == 0
+    and is_midway(exact)
+    and rounding.up(exact).code % 2 == 0
 }
 
 // Every method has an answer, the target's is a mistake that can be clicked, and no two beliefs

@@ -12,7 +12,7 @@ pub fn Pick.neighbor(self, places: Int) -> Pick {
 }
 
 pub fn Pick.number(self) -> Number {
-  if self is :value(tiny) { Number.from_eighths(tiny.eighths()) } else { :infinity }
+  if self is :value(tiny) { tiny.number() } else { :infinity }
 }
 
 pub fn Pick.answer(self) -> Answer {

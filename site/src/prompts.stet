@@ -1,5 +1,5 @@
 // The two ways that a question is put.
-import ./numerals { decimal }
+import ./numerals { decimal_of_parts }
 import ./questions { Answer, Closer, Example }
 import ./sums { Sum }
 
@@ -34,7 +34,9 @@ pub view OrderPrompt(
   sum = example.question.sum
 
   <div class="prompt">
-    <h2 id="subject">"Which order ends closer to the true total, {decimal(sum.true_total())}?"</h2>
+    <h2 id="subject">
+      "Which order ends closer to the true total, {decimal_of_parts(sum.true_total())}?"
+    </h2>
     <div
       class="orders"
       role="radiogroup"

@@ -55,7 +55,7 @@ pub fn Answer.can_be_given(self) -> Bool {
   }
 }
 
-// What someone who follows this method would answer, or none if their working leaves the line.
+// What someone who follows this method would answer, or none if their working goes below zero.
 pub fn Question.answer_by(self, method: Method) -> Answer? {
   claim result == paper.answer(self, method)
   claim never panics
@@ -64,17 +64,34 @@ pub fn Question.answer_by(self, method: Method) -> Answer? {
   claim if method == :right and result is some(answer) { answer.can_be_given() }
 
   written = (try @sum.work(method)).result()
-  if @kind == :result { return :number(written) }
+  if @kind == :result { return answer_for(written) }
   reordered = (try @sum.reordered().work(method)).result()
-  :choice(closer(written - @sum.true_total(), reordered - @sum.true_total()))
+  :choice(closer(written, reordered, @sum.true_total()))
 }
 
-fn closer(written_error: Int, reordered_error: Int) -> Closer {
-  claim (result == :as_written) == (written_error.abs() < reordered_error.abs())
-  claim (result == :reordered) == (reordered_error.abs() < written_error.abs())
+// No method ends on anything finer than an eighth, since no gap is.
+fn answer_for(ending: Number) -> Answer {
+  proved require if ending is :finite(parts) {
+    0 <= parts <= numbers.largest and parts % numbers.parts_per_eighth == 0
+  }
 
-  if written_error.abs() == reordered_error.abs() { return :neither }
-  if written_error.abs() < reordered_error.abs() { :as_written } else { :reordered }
+  claim result.to_number() == some(ending)
+
+  if ending is :finite(parts) { :number(parts / numbers.parts_per_eighth) } else { :infinity }
+}
+
+fn closer(written: Number, reordered: Number, total: Int) -> Closer {
+  claim (result == :as_written) == is_closer(written, reordered, total)
+  claim (result == :reordered) == is_closer(reordered, written, total)
+
+  (written_error, reordered_error) = (written.distance_to(total), reordered.distance_to(total))
+  if written_error == reordered_error { return :neither }
+  if reordered_error.is_above(written_error) { :as_written } else { :reordered }
+}
+
+// Any value is closer than ∞, which is never closer than anything.
+spec fn is_closer(one: Number, other: Number, total: Int) -> Bool {
+  one is :finite(a) and if other is :finite(b) { (a - total).abs() < (b - total).abs() }
 }
 
 // Whether the question tells this belief from the right method and from every other belief, by an
@@ -93,18 +110,25 @@ fn Question.singles_out(self, belief: Belief) -> Bool {
     or Belief.all.all(other => other == belief or @answer_by(:mistaken(other)) != answer)
 }
 
+pub fn Question.is_plain(self) -> Bool {
+  claim result == paper.is_plain(self)
+
+  @sum.is_plain() and (@kind == :result or @sum.reordered().is_plain())
+}
+
 // A question that's aimed at one belief. The drill asks nothing else, and one that doesn't expose
 // its target can't be made, or loaded from storage.
 pub type Example { pub readonly question: Question, pub readonly target: Belief }
   claim @question.exposes(@target)
+  claim @question.is_plain()
 
 pub Example is Json
 
 pub fn Example.of(question: Question, target: Belief) -> Example? {
-  claim (result is not none) == paper.is_diagnostic(question, target)
+  claim (result is not none) == (paper.is_diagnostic(question, target) and paper.is_plain(question))
   claim if result is some(example) { example.question == question and example.target == target }
 
-  if question.exposes(target) { Example { question, target } } else { none }
+  if question.exposes(target) and question.is_plain() { Example { question, target } } else { none }
 }
 
 pub fn Example.answer_by(self, method: Method) -> Answer {
@@ -136,12 +160,14 @@ pub fn Example.is_tie_going_up(self) -> Bool {
 
   hop = @working(:right).first
   is_one_step = @question.kind == :result and @question.sum.second is none
-  is_one_step and rounding.position(hop.exact) == :halfway and hop.kept > hop.exact
+  is_one_step
+    and rounding.position(hop.exact.nearest_point()) == :halfway
+    and hop.kept.is_above(hop.exact)
 }
 
 // The points that the line has to show: all that any method touches, in each order that's asked
 // about.
-pub fn Example.landmarks(self) -> List<Eighths> {
+pub fn Example.landmarks(self) -> List<Number> {
   var points = @question.sum.landmarks()
   if @question.kind == :order { points.append(@question.sum.reordered().landmarks()) }
   points
@@ -184,13 +210,13 @@ pub proof fn marks_agree_with_workings(example: Example, method: Method) {
   spec total = example.question.sum.true_total()
   spec a = example.working(method).result()
   claim if example.question.kind == :result {
-    marked == :number(a)
+    marked.to_number() == some(a)
   } else {
     spec b = example.reordered_working(method).result()
     match marked {
-      :choice(:as_written) => (a - total).abs() < (b - total).abs()
-      :choice(:reordered) => (b - total).abs() < (a - total).abs()
-      :choice(:neither) => a == b or a + b == 2 * total
+      :choice(:as_written) => is_closer(a, b, total)
+      :choice(:reordered) => is_closer(b, a, total)
+      :choice(:neither) => a == b or (a is :finite(x) and b is :finite(y) and x + y == 2 * total)
       :number(_) | :infinity => false
     }
   }

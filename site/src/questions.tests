@@ -1,4 +1,6 @@
+import ./format { Tiny }
 import ./helpers { point, sum }
+import ./sums { Operator, Step }
 
 fn result_of(text: Str) -> Question { Question { kind: :result, sum: sum(text) } }
 fn order_of(text: Str) -> Question { Question { kind: :order, sum: sum(text) } }
@@ -8,6 +10,18 @@ test "the better order is the one that ends closer to the true total" {
   expect order_of("(16 + 0.5) − 16").answer_by(:right) == some(:choice(:reordered))
   expect order_of("(16 + 0.5) − 16").answer_by(:mistaken(:round_at_end)) == some(:choice(:neither))
   expect order_of("(1 + 2) + 3").answer_by(:right) == some(:choice(:neither))
+}
+
+test "any value is closer than ∞, and two of ∞ are equally close" {
+  expect order_of("(96 + 32) − 16").answer_by(:right) == some(:choice(:reordered))
+  expect order_of("(3 + 120) + 3").answer_by(:right) == some(:choice(:as_written))
+  expect order_of("(96 + 32) + 16").answer_by(:right) == some(:choice(:neither))
+}
+
+test "a sum isn't plain if any method takes it past 120, in an order that's asked about" {
+  expect result_of("112 + 8").is_plain() and not result_of("120 + 0.125").is_plain()
+  expect not result_of("(112 + 4) + 1").is_plain()  // Only ties up gets to 121.
+  expect result_of("(96 − 16) + 32").is_plain() and not order_of("(96 − 16) + 32").is_plain()
 }
 
 test "an order question has no answer if either order leaves the line" {
@@ -39,4 +53,36 @@ test "a saved example that doesn't expose its target isn't loaded" {
   saved = json.encode(Example.of(result_of("9 + 8"), :ties_up) else panic("it's an example"))
   expect json.try_decode<Example>(saved) is not none
   expect json.try_decode<Example>(saved.replace("ties_up", "chopping")) is none
+}
+
+fn sums_from(start: Tiny) -> List<Sum> {
+  steps = Tiny.all()
+    .flat_map(operand => [Operator.plus, :minus].map(operator => Step { operator, operand }))
+  seconds: List<Step?> = steps.map(step => some(step)) + [none]
+  steps.flat_map(first => seconds.map(second => Sum { start, first, second }))
+}
+
+// The count and the hash came from the code as it was before there were products or ∞.
+test "every example that could have been saved before ∞ still is one, with the same five answers" {
+  set_time_limit(5m)
+  var count = 0, hash = 0, index = 0
+  for start in Tiny.all() {
+    for asked in sums_from(start) {
+      for kind in Kind.all {
+        for target in Belief.all {
+          index += 1
+          example = Example.of(Question { kind, sum: asked }, target) else continue
+          count += 1
+          hash = (31 * hash + index) % 1_000_000_007
+          for method in Method.all() {
+            for byte in example.answer_by(method).text().bytes {
+              hash = (31 * hash + Int(byte)) % 1_000_000_007
+            }
+          }
+        }
+      }
+    }
+  }
+
+  expect (count, hash) == (547_733, 312_991_594)
 }

@@ -1,7 +1,6 @@
 // The workings that are drawn on the line, each in a lane of its own.
 import ./beliefs { Belief }
 import ./numbers { Number }
-import ./numerals { decimal }
 import ./paper
 import ./questions { Answer, Closer, Example }
 import ./sums { Sum, Working }
@@ -10,7 +9,7 @@ pub type Tone = good | bad | plain
 
 pub data Route { name: Text, tone: Tone, working: Working }
 
-pub fn Route.caption(self) -> Text { "{@name}: {decimal(@working.result())}" }
+pub fn Route.caption(self) -> Text { "{@name}: {@working.result().text()}" }
 
 // The belief that an explanation is about: the one behind the answer, or else the trap that was
 // set.
@@ -46,10 +45,10 @@ pub fn for_answer(example: Example, given: Answer) -> List<Route> {
   // A lane is good just when it's the right answer, and bad just when it's the wrong number given.
   claim every index, route in result {
     spec order = if index == 0 { Closer.as_written } else { Closer.reordered }
-    spec ending = Answer.number(route.working.result())
-    (route.tone == :good) == (marked == ending or marked == :choice(order))
+    spec ending = some(route.working.result())
+    (route.tone == :good) == (marked.to_number() == ending or marked == :choice(order))
       and (route.tone == :bad)
-        == (example.question.kind == :result and given == ending and given != marked)
+        == (example.question.kind == :result and given.to_number() == ending and given != marked)
   }
 
   if example.question.kind == :order {
@@ -76,8 +75,7 @@ fn order_route(example: Example, order: Closer, working: Working) -> Route {
 pub fn stray_pick(example: Example, given: Answer) -> Number? {
   claim result is none or result == given.to_number()
   claim if given.to_number() is some(number) {
-    (result is none) == for_answer(example, given)
-      .any(route => Number.from_eighths(route.working.result()) == number)
+    (result is none) == for_answer(example, given).any(route => route.working.result() == number)
   }
 
   // Neither a right answer nor one that's put down to a belief is ever marked a second time.
@@ -86,12 +84,11 @@ pub fn stray_pick(example: Example, given: Answer) -> Number? {
   }
 
   number = try given.to_number()
-  is_drawn =
-    for_answer(example, given).any(route => Number.from_eighths(route.working.result()) == number)
+  is_drawn = for_answer(example, given).any(route => route.working.result() == number)
   if is_drawn { none } else { number }
 }
 
-// The right working and one belief's, leaving out any that runs off the line.
+// The right working and one belief's, leaving out any that's refused.
 pub fn for_comparison(sum: Sum, belief: Belief) -> List<Route> {
   claim result.get(0)?.working == sum.work(:right)
   claim if not result.is_empty() { result.get(1)?.working == sum.work(:mistaken(belief)) }

@@ -3,6 +3,7 @@
 import random
 import ./beliefs { Belief }
 import ./format { Tiny }
+import ./numbers { parts_per_eighth }
 import ./numerals
 import ./paper
 import ./questions { Example, Kind, Question }
@@ -64,7 +65,7 @@ fn has_form(example: Example, form: Form) -> Bool {
   sum = example.question.sum
 
   // The larger number comes first, or 9 + 8 could come straight back as 8 + 9.
-  is_larger_first = sum.first.change() <= sum.start.eighths()
+  is_larger_first = sum.first.operator == :minus or sum.first.operand.code <= sum.start.code
   match form {
     :one_step | :two_steps => is_larger_first
     :tie_going_up => is_larger_first and example.is_tie_going_up()
@@ -78,13 +79,13 @@ fn has_form(example: Example, form: Form) -> Bool {
 // Leaves out examples that someone could get wrong for a reason other than their belief.
 fn is_fair(example: Example, form: Form) -> Bool {
   working = example.working(:right)
-  points = example.landmarks().sorted()
+  points = example.landmarks().map(it => it.nearest_point()).sorted()
   reach = points[points.size - 1] - points[0]
-  if reach > most_gaps_across * format.gap_at(working.result()) { return false }
+  if reach > most_gaps_across * working.result().gap() * parts_per_eighth { return false }
 
   // Going down at a tie may only mean that someone mistook which neighbor is even. So an example of
   // chopping only has a tie when that's what it's meant to test.
-  has_tie = working.hops().any(hop => rounding.position(hop.exact) == :halfway)
+  has_tie = working.hops().any(hop => rounding.is_tie(hop.exact))
   form == :tie_going_up or not (example.target == :chopping and has_tie)
 }
 

@@ -1,6 +1,5 @@
 import ./helpers { examples }
 import ./viewport { Viewport }
-import ./numbers
 
 fn size(example: Example) -> Int {
   example.question.sum.text().bytes.count(byte => byte.is_digit())
@@ -72,12 +71,11 @@ test "the line opens on every step of every working, with its answer's gap wide 
   for example in examples(2 + seed % 5, seed) {
     home = Viewport.around(example.landmarks())
     hops = workings(example).flat_map(working => working.hops())
-    points = hops.flat_map(hop => [hop.from, hop.exact, hop.kept]).sorted()
-    expect points.all(
-      point => example.landmarks().has(point) and home.has(numbers.Number.from_eighths(point))
-    )
-    expect points[points.size - 1] - points[0]
-      <= 24 * format.gap_at(example.working(:right).result())
+    points = hops.flat_map(hop => [hop.from, hop.exact, hop.kept])
+    expect points.all(point => example.landmarks().has(point) and home.has(point))
+    expect not points.any(point => point.is_past_the_end())
+    parts = points.map(point => point.nearest_point()).sorted()
+    expect parts[parts.size - 1] - parts[0] <= 24 * 64 * example.working(:right).result().gap()
   }
 }
 

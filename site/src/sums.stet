@@ -1,7 +1,8 @@
 // Sums of two or three values, and how each method works them out.
 import json { Json }
-import ./beliefs { Method }
+import ./beliefs { Belief, Method }
 import ./format { Eighths, Tiny }
+import ./numbers { Number, largest }
 import ./numerals { decimal }
 import ./paper
 import ./rounding
@@ -21,7 +22,7 @@ pub Step is Json
 pub Sum is Json
 
 // One step as a method took it: from a running total to the exact result, and on to what was kept.
-pub data Hop { from: Eighths, step: Step, exact: Eighths, kept: Eighths }
+pub data Hop { from: Number, step: Step, exact: Number, kept: Number }
 
 // A sum as a method worked it out.
 pub data Working { first: Hop, second: Hop? }
@@ -32,18 +33,18 @@ pub fn Working.hops(self) -> List<Hop> {
   if @second is some(second) { [@first, second] } else { [@first] }
 }
 
-pub fn Working.result(self) -> Eighths { @second?.kept else @first.kept }
+pub fn Working.result(self) -> Number { @second?.kept else @first.kept }
 
 // Every point that the working touches.
-pub fn Working.points(self) -> List<Eighths> {
+pub fn Working.points(self) -> List<Number> {
   @hops().flat_map(hop => [hop.from, hop.exact, hop.kept])
 }
 
-// What the step adds, in eighths.
-pub fn Step.change(self) -> Int {
+// The exact result of taking this step from a running total. Both are in parts.
+pub fn Step.applied_to(self, from: Int) -> Int {
   match @operator {
-    :plus => @operand.eighths()
-    :minus => -@operand.eighths()
+    :plus => from + @operand.parts()
+    :minus => from - @operand.parts()
   }
 }
 
@@ -59,11 +60,12 @@ pub fn Sum.text(self) -> Text {
   if @second is some(second) { "({opening}) {second.text()}" } else { opening }
 }
 
-// The total in eighths, with no rounding at all.
+// The total in parts, with no rounding at all.
 pub fn Sum.true_total(self) -> Int {
   claim result == paper.true_total(self)
 
-  @start.eighths() + @first.change() + (@second?.change() else 0)
+  opening = @first.applied_to(@start.parts())
+  @second?.applied_to(opening) else opening
 }
 
 // The same sum with its steps in the other order.
@@ -79,7 +81,7 @@ pub fn Sum.largest_term(self) -> Eighths {
   max(max(@start.eighths(), @first.operand.eighths()), @second?.operand.eighths() else 0)
 }
 
-// Returns none if a step leaves the line, by going below zero or past the largest value.
+// Returns none if a step goes below zero.
 pub fn Sum.work(self, method: Method) -> Working? {
   claim (result is none) == (paper.outcome(self, method) is none)
   claim if result is some(working) {
@@ -87,49 +89,84 @@ pub fn Sum.work(self, method: Method) -> Working? {
       and paper.outcome(self, method) == some(working.result())
   }
 
-  first = try @hop(@start.eighths(), @first, method, is_last: @second is none)
+  first = try @hop(@start.number(), @first, method, is_last: @second is none)
   step = @second else return Working { first, second: none }
   Working { first, second: try @hop(first.kept, step, method, is_last: true) }
 }
 
-fn Sum.hop(self, from: Eighths, step: Step, method: Method, is_last: Bool) -> Hop? {
-  exact = try Eighths.of(from + step.change())
-  kept = match method {
-    :right => rounding.nearest(exact).eighths()
-    :mistaken(:ties_up) => rounding.half_up(exact).eighths()
-    :mistaken(:chopping) => format.below(exact).eighths()
-    :mistaken(:round_at_end) => if is_last { rounding.nearest(exact).eighths() } else { exact }
-    :mistaken(:even_spacing) => rounding.evenly_spaced(exact, @largest_term())
+fn Sum.hop(self, from: Number, step: Step, method: Method, is_last: Bool) -> Hop? {
+  :finite(parts) = from else return Hop { from, step, exact: :infinity, kept: :infinity }
+  exact = step.applied_to(parts)
+  if exact < 0 { return none }
+  kept: Number = match method {
+    :mistaken(:ties_up) if exact <= largest => rounding.half_up(exact).number()
+    :mistaken(:chopping) => rounding.down(min(exact, largest)).number()
+    :mistaken(:round_at_end) if not is_last => :finite(exact)
+    :mistaken(:even_spacing) => {
+      spaced = rounding.evenly_spaced(exact, @largest_term())
+      if spaced > largest { :infinity } else { :finite(spaced) }
+    }
+    else => rounding.stored(exact)
   }
 
-  Hop { from, step, exact, kept }
+  Hop { from, step, exact: :finite(exact), kept }
+}
+
+// Whether no method's working goes past the last value.
+pub fn Sum.is_plain(self) -> Bool {
+  claim result == paper.is_plain_sum(self)
+
+  not @runs_past_the_end(:right) and not Belief.all.any(it => @runs_past_the_end(:mistaken(it)))
+}
+
+fn Sum.runs_past_the_end(self, method: Method) -> Bool {
+  working = @work(method) else return false
+  working.first.exact.is_past_the_end() or (working.second?.exact.is_past_the_end() else false)
 }
 
 // Every point that some method touches.
-pub fn Sum.landmarks(self) -> List<Eighths> {
+pub fn Sum.landmarks(self) -> List<Number> {
   Method.all().filter_map(method => @work(method)).flat_map(working => working.points())
 }
 
 // The brief's rule. The right method works out each step exactly, from what the step before it
-// kept, and rounds that at once. It only gives up on a sum that leaves the line.
+// kept, and rounds that at once. It only gives up on a step below zero.
 pub proof fn rounds_after_each_operation(sum: Sum) {
-  spec opening = sum.start.eighths() + sum.first.change()
-  claim if not (0 <= opening <= format.largest) {
-    sum.work(:right) is none
+  spec opening = sum.first.applied_to(sum.start.parts())
+  spec ending = sum.work(:right)?.result()
+  claim if opening < 0 {
+    ending is none
+  } else if rounding.stored(opening) is :finite(kept) {
+    spec closing = sum.second?.applied_to(kept) else kept
+    if closing < 0 { ending is none } else { ending == some(rounding.stored(closing)) }
   } else {
-    spec kept = rounding.nearest(opening).eighths()
-    spec closing = kept + (sum.second?.change() else 0)
-    if 0 <= closing <= format.largest {
-      sum.work(:right)?.result() == some(rounding.nearest(closing).eighths())
-    } else {
-      sum.work(:right) is none
+    ending == some(:infinity)
+  }
+}
+
+// However the working goes, the right answer has a place for someone to click.
+pub proof fn right_result_can_be_picked(sum: Sum) {
+  claim if sum.work(:right) is some(working) {
+    working.result().is_value() or working.result() == :infinity
+  }
+}
+
+// By the right method, a step from a value overflows just when its exact result is 124 or more.
+pub proof fn overflows_from_124(sum: Sum) {
+  claim if sum.work(:right) is some(working) {
+    every hop in working.hops() {
+      if hop.from is :finite(from) {
+        (hop.kept == :infinity) == (paper.after(from, hop.step) >= 124 * 512)
+      }
     }
   }
 }
 
-// However the working goes, the right answer is on the line for someone to click.
-pub proof fn right_result_is_a_value(sum: Sum) {
-  claim if sum.work(:right) is some(working) { format.is_value(working.result()) }
+// By any method, ∞ never turns back into a value.
+pub proof fn infinity_stays(sum: Sum, method: Method) {
+  claim if sum.work(method) is some(working) and working.first.kept == :infinity {
+    working.result() == :infinity
+  }
 }
 
 // The rest say what each belief must never do to a whole sum, without using paper.stet. A method
@@ -138,31 +175,39 @@ pub proof fn right_result_is_a_value(sum: Sum) {
 // Chopping only ever loses. It never ends above the true total, or above the right result.
 pub proof fn chopping_never_gains(sum: Sum) {
   claim if sum.work(:mistaken(:chopping)) is some(chopped) {
-    chopped.result() <= sum.true_total()
-      and if sum.work(:right) is some(right) { chopped.result() <= right.result() }
+    not chopped.result().is_above(:finite(sum.true_total()))
+      and if sum.work(:right) is some(right) { not chopped.result().is_above(right.result()) }
   }
 }
 
 // Breaking ties upward never ends below the right result, and does no harm without a tie.
 pub proof fn ties_up_only_errs_at_a_tie(sum: Sum) {
   claim if sum.work(:right) is some(right) and sum.work(:mistaken(:ties_up)) is some(upward) {
-    upward.result() >= right.result()
-      and (upward == right or right.hops().any(hop => rounding.position(hop.exact) == :halfway))
+    not right.result().is_above(upward.result())
+      and (upward == right or right.hops().any(hop => rounding.is_tie(hop.exact)))
   }
 
   if sum.work(:right) is some(right) and sum.work(:mistaken(:ties_up)) is some(upward) {
-    rounding.half_up_stays_ahead(right.first.exact, upward.first.exact)
+    rounding.half_up_stays_ahead(
+      right.first.exact.nearest_point(),
+      upward.first.exact.nearest_point(),
+    )
     if right.second is some(low) and upward.second is some(high) {
-      rounding.half_up_stays_ahead(low.exact, high.exact)
+      rounding.half_up_stays_ahead(low.exact.nearest_point(), high.exact.nearest_point())
     }
   }
 }
 
-// Rounding only at the end lands as close as any value can, and does no harm to a single step.
+// Rounding only at the end lands as close as any value can, unless the true total itself overflows,
+// and does no harm to a single step.
 pub proof fn rounding_late_loses_least(sum: Sum) {
   claim if sum.work(:mistaken(:round_at_end)) is some(late) {
-    format.is_value(late.result()) and every other: Tiny {
-      (late.result() - sum.true_total()).abs() <= (other.eighths() - sum.true_total()).abs()
+    if late.result() is :finite(ending) {
+      late.result().is_value() and every other: Tiny {
+        (ending - sum.true_total()).abs() <= (other.parts() - sum.true_total()).abs()
+      }
+    } else {
+      sum.true_total() >= 124 * 512
     }
   }
 
@@ -171,19 +216,19 @@ pub proof fn rounding_late_loses_least(sum: Sum) {
 
 // Assuming even spacing does no harm while every step lands where the spacing is what it assumes.
 pub proof fn even_spacing_only_errs_across_gaps(sum: Sum) {
+  spec assumed = format.gap_at(sum.largest_term())
   claim if sum.work(:right) is some(right) {
-    spec assumed = format.gap_at(sum.largest_term())
-    right.hops().any(hop => format.gap_at(hop.exact) != assumed)
+    right.hops().any(hop => hop.exact.gap() != assumed)
       or sum.work(:mistaken(:even_spacing)) == some(right)
   }
 
   if sum.work(:right) is some(right) {
-    if format.gap_at(right.first.exact) == format.gap_at(sum.largest_term()) {
-      rounding.own_gap_rounds_rightly(right.first.exact, sum.largest_term())
+    if right.first.exact.gap() == assumed {
+      rounding.own_gap_rounds_rightly(right.first.exact.nearest_point(), sum.largest_term())
     }
 
-    if right.second is some(hop) and format.gap_at(hop.exact) == format.gap_at(sum.largest_term()) {
-      rounding.own_gap_rounds_rightly(hop.exact, sum.largest_term())
+    if right.second is some(hop) and hop.exact.gap() == assumed {
+      rounding.own_gap_rounds_rightly(hop.exact.nearest_point(), sum.largest_term())
     }
   }
 }

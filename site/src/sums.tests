@@ -3,7 +3,7 @@ import ./helpers { sum }
 // The right result, and then those of ties up, chopping, rounding at the end and even spacing.
 fn results(text: Str) -> Text {
   Method.all()
-    .map(method => sum(text).work(method).map(it => decimal(it.result())) else "off")
+    .map(method => sum(text).work(method).map(it => it.result().text()) else "off")
     .join(" ")
 }
 
@@ -16,8 +16,16 @@ test "each method gives the answer that was worked out by hand" {
   expect results("(1.5 + 1.25) + 8") == "11 11 10 11 11"
 }
 
-test "a sum that leaves the line has no result, even if it would come back" {
-  expect results("120 + 0.125") == "off off off off off"
+test "each method has its own way past 120" {
+  expect results("120 + 0.125") == "120 120 120 120 120"
+  expect results("120 + 3.75") == "120 120 120 120 120"
+  expect results("120 + 4") == "∞ ∞ 120 ∞ ∞"
+  expect results("(60 + 60) + 3") == "120 120 120 120 ∞"
+  expect results("(120 + 3) + 3") == "120 120 120 ∞ 120"
+  expect results("(64 + 64) − 16") == "∞ ∞ 104 112 ∞"
+}
+
+test "a sum that goes below zero has no result, even if it would come back" {
   expect results("(1 − 2) + 4") == "off off off off off"
   expect results("(16 + 1) − 18") == "off 0 off off off"
 }
@@ -35,6 +43,6 @@ test "a single step has no other order" { expect sum("9 − 8").reordered() == s
 
 test "each hop starts from what the one before it kept" {
   working = sum("(16 + 3) − 0.5").work(:right) else panic("it's on the line")
-  hops = working.hops().map(hop => "{decimal(hop.from)} {decimal(hop.exact)} {decimal(hop.kept)}")
+  hops = working.hops().map(hop => "{hop.from.text()} {hop.exact.text()} {hop.kept.text()}")
   expect hops == ["16 19 20", "20 19.5 20"]
 }

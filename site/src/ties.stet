@@ -3,9 +3,9 @@
 // is built into the page.
 import ./beliefs { Belief }
 import ./coach { Attempt }
-import ./format
 import ./paper
 import ./questions { Example }
+import ./rounding
 
 // Every third question in a streak about chopping is a tie that goes up. The others have no tie.
 spec fn suits_streak(example: Example, streak: Int) -> Bool {
@@ -59,7 +59,7 @@ pub proof fn going_down_never_finishes(attempts: [Attempt]) {
   require every attempt in attempts {
     spec question = attempt.example.question
     if paper.is_tie_going_up(question) {
-      attempt.answer == :number(format.below(paper.opening(question.sum)).eighths())
+      attempt.answer == :number(rounding.down(paper.opening(question.sum)).eighths())
     }
   }
 

@@ -1,9 +1,10 @@
 // The stretch of the line that's on screen, and where things fall in it. Floats are fine here,
 // since they only place the drawing. No number that's shown comes from one.
-import ./format { Eighths, Tiny }
+import ./format { Tiny }
 import ./numbers { Number }
 import ./numerals
 import ./picks { Pick }
+import ./rounding
 
 // The pixels kept clear at each end, so that the labels there aren't cut off.
 pub const margin = 26.0
@@ -19,11 +20,11 @@ const label_spacing = 7.0
 const widest = F64(infinity_point)
 const narrowest = 6.0
 
-// Where a number is drawn, in eighths.
+// Where a number is drawn, in eighths. Whatever is large enough to overflow is drawn at ∞.
 pub fn place(number: Number) -> F64 {
   match number {
-    :finite(parts) => F64(parts) / F64(numbers.parts_per_eighth)
-    :infinity => F64(infinity_point)
+    :finite(parts) if parts < rounding.overflow => F64(parts) / F64(numbers.parts_per_eighth)
+    else => F64(infinity_point)
   }
 }
 
@@ -40,9 +41,10 @@ pub fn Viewport.whole() -> Viewport { Viewport(0.0, widest) }
 
 // Shows the points with room to spare. The ends snap to every fourth value, so that the framing
 // doesn't give away which value is the answer. For that, ∞ counts as the value after the last.
-pub fn Viewport.around(points: [Eighths]) -> Viewport {
-  lowest = format.below(points.min() else 0).code
-  highest = format.above(points.max() else format.largest).code
+pub fn Viewport.around(landmarks: [Number]) -> Viewport {
+  points = landmarks.map(it => it.nearest_point())
+  lowest = rounding.down(points.min() else 0).code
+  highest = rounding.up(points.max() else numbers.largest).code
   from = Tiny { code: max(lowest - 1, 0).round_down(4) }.eighths()
   last = (highest + 1).round_up(4)
   to = if last < format.value_count { Int(Tiny { code: last }.eighths()) } else { infinity_point }
@@ -78,7 +80,10 @@ pub data Scale { viewport: Viewport, width: F64 }
 
 fn Scale.pixels_an_eighth(self) -> F64 { max(@width - 2.0 * margin, 1.0) / @viewport.span }
 
-fn Scale.x_at(self, point: F64) -> F64 { margin + (point - @viewport.from) * @pixels_an_eighth() }
+pub fn Scale.x_at(self, point: F64) -> F64 {
+  margin + (point - @viewport.from) * @pixels_an_eighth()
+}
+
 pub fn Scale.x(self, point: Int) -> F64 { @x_at(F64(point)) }
 pub fn Scale.x_of(self, number: Number) -> F64 { @x_at(place(number)) }
 

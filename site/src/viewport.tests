@@ -1,4 +1,4 @@
-import ./helpers { point, tiny }
+import ./helpers { number, point, tiny }
 
 // With these 1,140 pixels, the whole line has one pixel for each eighth.
 fn scale_of(viewport: Viewport) -> Scale { Scale { viewport, width: 1088.0 + 2.0 * margin } }
@@ -14,8 +14,8 @@ test "the whole line has every value, to scale" {
 }
 
 test "a click on a value's tick means that value, however the line is zoomed" (a: Tiny, b: Tiny) {
-  scale = scale_of(Viewport.around([a.eighths(), b.eighths()]))
-  expect scale.viewport.has(Pick.value(a).number()) and scale.viewport.has(Pick.value(b).number())
+  scale = scale_of(Viewport.around([a.number(), b.number()]))
+  expect scale.viewport.has(a.number()) and scale.viewport.has(b.number())
   for value in scale.values() {
     expect scale.pick_at(scale.x(value.eighths())) == some(:value(value))
   }
@@ -30,8 +30,9 @@ test "a click between two ticks means the nearer" {
 }
 
 test "framing snaps outward to every fourth value" {
-  expect Viewport.around([point("9"), point("18")]) == Viewport(64.0, 128.0)
-  expect Viewport.around([point("0"), point("120")]) == Viewport.whole()
+  expect Viewport.around([number("9"), number("18")]) == Viewport(64.0, 128.0)
+  expect Viewport.around([number("0"), number("120")]) == Viewport.whole()
+  expect Viewport.around([number("104"), number(each("121", "240", "∞"))]) == Viewport(768.0, 320.0)
 }
 
 test "what's under a gesture stays under it" {
@@ -55,8 +56,8 @@ test "labels thin out where values crowd, and all come back on zooming in" {
 }
 
 test "at any zoom, a label is wholly in sight and clear of the next" (
-  from: Eighths,
-  span: Eighths,
+  from: format.Eighths,
+  span: format.Eighths,
   extra_width: u8,
 ) {
   scale = Scale { viewport: Viewport(F64(from), F64(span)), width: 280.0 + 4.0 * F64(extra_width) }

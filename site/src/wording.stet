@@ -1,8 +1,9 @@
 // What the page says about an answer.
 import ./beliefs { Belief }
 import ./coach { Standing }
-import ./format { Eighths }
-import ./numerals { decimal }
+import ./format
+import ./numbers { Number }
+import ./numerals { decimal, decimal_of_parts }
 import ./paper
 import ./questions { Answer, Example }
 import ./rounding
@@ -31,9 +32,9 @@ pub fn outcome(example: Example) -> Text {
     :choice(closer) => result.starts_with("{closer.label} is closer.")
   }
 
-  written = decimal(example.working(:right).result())
+  written = example.working(:right).result().text()
   if example.question.kind == :result { return "The format stores {written}." }
-  reordered = decimal(example.reordered_working(:right).result())
+  reordered = example.reordered_working(:right).result().text()
   match example.answer_by(:right) {
     :choice(:as_written) => "Order A is closer. It gives {written}, and order B gives {reordered}."
     :choice(:reordered) => "Order B is closer. It gives {reordered}, and order A gives {written}."
@@ -42,9 +43,23 @@ pub fn outcome(example: Example) -> Text {
 }
 
 // Why an exact result is rounded as it is.
-pub fn reason(exact: Eighths) -> Text {
-  (lower, upper) = (format.below(exact).eighths(), format.above(exact).eighths())
-  (number, kept) = (decimal(exact), decimal(rounding.nearest(exact).eighths()))
+pub fn reason(result: Number) -> Text {
+  :finite(exact) = result else return "∞ stays ∞. No later step can bring it back."
+  number = result.text()
+  if exact > rounding.overflow {
+    return "{number} is past 124, halfway to 128, so it overflows to ∞."
+  }
+
+  if exact == rounding.overflow {
+    return "124 is exactly halfway to 128. The tie goes up, so it overflows to ∞."
+  }
+
+  if exact > numbers.largest {
+    return "{number} is past 120 but short of 124, halfway to 128, so it rounds down."
+  }
+
+  (lower, upper) = (rounding.down(exact).eighths(), rounding.up(exact).eighths())
+  kept = decimal(rounding.nearest(exact).eighths())
   match rounding.position(exact) {
     :on_a_value => "{number} is a value, so nothing is lost."
     :halfway => "{number} is exactly halfway. The tie goes to {kept}, whose last bit is 0."
@@ -65,9 +80,9 @@ pub fn mistake(example: Example, belief: Belief) -> Text {
     }
   }
 
-  written = decimal(example.working(:mistaken(belief)).result())
+  written = example.working(:mistaken(belief)).result().text()
   if example.question.kind == :result { return "{method} would give {written}." }
-  reordered = decimal(example.reordered_working(:mistaken(belief)).result())
+  reordered = example.reordered_working(:mistaken(belief)).result().text()
   if written == reordered { return "{method} would give {written} in both orders." }
   "{method} would give {written} for order A and {reordered} for order B."
 }
@@ -76,7 +91,7 @@ pub fn mistake(example: Example, belief: Belief) -> Text {
 pub fn tie_going_down(example: Example, given: Answer) -> Text? {
   claim (result is not none)
     == (paper.is_tie_going_up(example.question)
-      and given == :number(format.below(paper.opening(example.question.sum)).eighths()))
+      and given == :number(rounding.down(paper.opening(example.question.sum)).eighths()))
 
   claim if result is not none { example.diagnose(given) == :follows(:chopping) }
 
@@ -109,14 +124,16 @@ pub fn summary(standings: [Standing]) -> Text {
 }
 
 // How a mistaken method's result compares with the right one.
-pub fn comparison(mistaken: Eighths?, right: Eighths) -> Text {
+pub fn comparison(mistaken: Number?, right: Number) -> Text {
   result = mistaken else return "leaves the line"
   if result == right { return "gets away with it" }
-  if not format.is_value(result) { return "isn't even a value" }
-  if result > right {
-    "{decimal(result - right)} too high"
+  :finite(own) = result else return "overflows"
+  if not result.is_value() { return "isn't even a value" }
+  :finite(stored) = right else return "misses the overflow"
+  if own > stored {
+    "{decimal_of_parts(own - stored)} too high"
   } else {
-    "{decimal(right - result)} too low"
+    "{decimal_of_parts(stored - own)} too low"
   }
 }
 
@@ -126,13 +143,8 @@ pub fn why_off_the_line(sum: Sum) -> Text {
   (from, step) = if opening.work(:right) is some(working) and sum.second is some(second) {
     (working.result(), second)
   } else {
-    (sum.start.eighths(), sum.first)
+    (sum.start.number(), sum.first)
   }
 
-  problem = match step.operator {
-    :plus => "is past {decimal(format.largest)}, where the line ends"
-    :minus => "is below zero, and this format has no sign"
-  }
-
-  "{decimal(from)} {step.text()} {problem}. Try another number."
+  "{from.text()} {step.text()} is below zero, and this format has no sign. Try another number."
 }

@@ -1,5 +1,5 @@
 import ./coach { Attempt }
-import ./helpers { example, examples, numbers_in, point }
+import ./helpers { example, examples, number, numbers_in }
 
 fn fall_for(text: Str, belief: Belief) -> Attempt {
   asked = example(:result, text, belief)
@@ -12,8 +12,10 @@ test "the better order is named with its own result" {
 }
 
 test "a mistaken result is measured from the right one" {
-  expect comparison(point("1.5"), point("1.75")) == "0.25 too low"
-  expect comparison(none, point("2")) == "leaves the line"
+  expect comparison(number("1.5"), number("1.75")) == "0.25 too low"
+  expect comparison(none, number("2")) == "leaves the line"
+  expect comparison(number("∞"), number("120")) == "overflows"
+  expect comparison(number("120"), number("∞")) == "misses the overflow"
 }
 
 test "the summary names just the beliefs that were fallen for" {
@@ -26,28 +28,40 @@ test "the summary names just the beliefs that were fallen for" {
 }
 
 test "the reason for rounding any point gives its numbers in full, and the way that it went" {
-  for exact in 0..=format.largest {
-    (lower, upper) = (format.below(exact).eighths(), format.above(exact).eighths())
-    kept = rounding.nearest(exact).eighths()
-    words = reason(exact)
+  for exact in 0..=numbers.largest by 8 {
+    (lower, upper) = (rounding.down(exact).parts(), rounding.up(exact).parts())
+    kept = rounding.nearest(exact).parts()
+    words = reason(:finite(exact))
     if lower == upper {
-      expect numbers_in(words) == [exact] and words.contains("nothing is lost")
+      expect numbers_in(words) == [:finite(exact)] and words.contains("nothing is lost")
     } else if exact - lower == upper - exact {
-      expect numbers_in(words) == [exact, kept, 0] and words.contains("halfway")
+      expect numbers_in(words) == [:finite(exact), :finite(kept), :finite(0)]
+        and words.contains("halfway")
     } else {
-      expect numbers_in(words) == [exact, kept, lower + upper - kept]
+      expect numbers_in(words) == [:finite(exact), :finite(kept), :finite(lower + upper - kept)]
       expect words.ends_with(if kept > exact { "rounds up." } else { "rounds down." })
     }
   }
+}
+
+test "past 120, the reason says which side of 124 the result is" {
+  expect reason(number("123.75"))
+    == "123.75 is past 120 but short of 124, halfway to 128, so it rounds down."
+  expect reason(number("124"))
+    == "124 is exactly halfway to 128. The tie goes up, so it overflows to ∞."
+  expect reason(number("124.5")) == "124.5 is past 124, halfway to 128, so it overflows to ∞."
+  expect reason(number("∞")) == "∞ stays ∞. No later step can bring it back."
 }
 
 test "what's said of any example's mistakes is where each belief ends up" (seed: u8) {
   for asked in examples(2 + seed % 5, seed) {
     sum = asked.question.sum
     for belief in Belief.all {
-      var expected = List<Int>()
+      var expected = List<Number>()
       if belief == :even_spacing {
-        expected.extend([format.gap_at(sum.largest_term()), sum.largest_term()])
+        expected.extend(
+          [format.gap_at(sum.largest_term()), sum.largest_term()].map(it => Number.from_eighths(it))
+        )
       }
 
       a = asked.working(:mistaken(belief)).result()

@@ -3,7 +3,7 @@ import ./beliefs { Belief }
 import ./bench
 import ./close_up { CloseUps }
 import ./number_line { NumberLine }
-import ./numerals { decimal }
+import ./numerals { decimal_of_parts }
 import ./routes
 import ./sum_editor { SumEditor }
 import ./sums { Working }
@@ -35,8 +35,8 @@ view Results(right: Working) {
   <div class="results">
     <div class="result right">
       <span>"The format stores"</span>
-      <b>{decimal(right.result())}</b>
-      <small>"true total {decimal(bench.sum.true_total())}"</small>
+      <b>{right.result().text()}</b>
+      <small>"true total {decimal_of_parts(bench.sum.true_total())}"</small>
     </div>
     for belief in Belief.all {
       result = bench.sum.work(:mistaken(belief))?.result()
@@ -47,9 +47,7 @@ view Results(right: Working) {
         on.click={bench.compare_with(belief)}
       >
         <span>{belief.title}</span>
-        <b>
-          if result is some(point) { "{decimal(point)}" } else { "none" }
-        </b>
+        <b>{result?.text() else "none"}</b>
         <small>{wording.comparison(result, right.result())}</small>
       </button>
     }

@@ -1,5 +1,5 @@
-import test_tabs { BrowserTab, css }
-import ./browsing { open_page }
+import test_tabs { BrowserTab, css, wait }
+import ./browsing { enter_sum, open_page, x_of_label }
 
 with test_tabs
 
@@ -39,8 +39,33 @@ test "a sum that leaves the line says which step did, and shows no result" {
   tab.type("Third number", "18")
   expect tab.is_visible("16 − 18 is below zero, and this format has no sign. Try another number.")
   expect tab.count(css(".result")) == 0 and tab.count(css(".lane")) == 0
-  tab.type("First number", "112")
-  expect tab.is_visible("112 + 16 is past 120, where the line ends. Try another number.")
+}
+
+test "a result past 120 is stored as 120 or ∞, and ∞ stays through a later step" {
+  tab = open_workbench()
+  enter_sum(tab, "120 + 3.75")
+  expect results(tab) == "120 120 120 120 120"
+  expect tab.texts(css(".neighbor .value")) == ["120", "∞"]
+    and tab.texts(css(".kept .value")) == ["120"]
+  enter_sum(tab, "120 + 4")
+  expect results(tab) == "∞ ∞ 120 ∞ ∞"
+  expect tab.texts(css(".neighbor .value")) == ["120", "∞"]
+    and tab.texts(css(".kept .value")) == ["∞"]
+  enter_sum(tab, "(64 + 64) − 16")
+  expect results(tab) == "∞ ∞ 104 112 ∞"
+  expect tab.texts(css(".close-up h3")) == ["64 + 64 = 128", "∞ − 16 = ∞"]
+}
+
+test "a working that runs off the end is drawn to ∞'s place, even if it comes back" {
+  tab = open_workbench()
+  enter_sum(tab, "(64 + 64) − 16")
+  wait(1s)
+  expect tab.texts(css(".lane .flag")) == ["right: ∞", "round at end: 112"]
+  origin = tab.bounding_box(css("#line")).x
+  drawn = tab.bounding_boxes(css(".lane :is(.landing, .exact)"))
+  for index, label in ["∞", "∞", "∞", "112", "∞", "112"] {
+    expect (drawn[index].x + drawn[index].width / 2.0).is_near(origin + x_of_label(tab, label), 1.0)
+  }
 }
 
 test "rounding can rescue a sum whose true total is below zero" {
