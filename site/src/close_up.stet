@@ -86,6 +86,6 @@ view Binary(exact: Number) {
   <p class="faint binary">
     "In binary it's "
     <span class="mono">{kept}<mark>{rest}</mark></span>
-    ", and only four bits fit."
+    if parts < numbers.one { ", and only three places fit." } else { ", and only four bits fit." }
   </p>
 }

@@ -119,7 +119,13 @@ test "the workbench shows the longest numbers in full" {
   set_time_limit(120s)
   tab = open_page()
   tab.click("Workbench")
-  for text in ["(0.125 + 1.375) + 0.375", "(112 + 1.875) − 0.625", "(0.375 + 104) − 104"] {
+  for text in [
+    "(0.125 + 1.375) + 0.375",
+    "(112 + 1.875) − 0.625",
+    "(0.375 + 104) − 104",
+    "(1.875 × 1.875) × 1.875",
+    "(0.125 × 0.125) + 104",
+  ] {
     enter_sum(tab, text)
     workings = Method.all().filter_map(method => sum(text).work(method))
     expect shown(tab, ".result b") == workings.map(working => working.result())

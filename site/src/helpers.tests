@@ -25,7 +25,8 @@ pub fn sum(text: Str) -> Sum {
 }
 
 fn step(symbol: Str, operand: Str) -> Step {
-  Step { operator: if symbol == "+" { Operator.plus } else { :minus }, operand: tiny(operand) }
+  operator = Operator.all.first_where(it => it.symbol == symbol) else panic("{symbol} is unknown")
+  Step { operator, operand: tiny(operand) }
 }
 
 // It panics at a number that has been shortened to something else.

@@ -14,8 +14,12 @@ const last_value = 120 * 512
 const overflow = 124 * 512
 
 pub spec fn after(from: Int, step: Step) -> Int {
-  size = step.operand.parts()
-  if step.operator == :plus { from + size } else { from - size }
+  size = step.operand.eighths()
+  match step.operator {
+    :plus => from + 64 * size
+    :minus => from - 64 * size
+    :times => from * size / 8
+  }
 }
 
 // The exact result of the first step.
@@ -27,6 +31,11 @@ pub spec fn true_total(sum: Sum) -> Int {
 
 pub spec fn swapped(sum: Sum) -> Sum {
   if sum.second is some(second) { Sum { ..sum, first: second, second: sum.first } } else { sum }
+}
+
+// How many of its steps are ×.
+pub spec fn products(sum: Sum) -> Int {
+  Int(sum.first.operator == :times) + Int(sum.second is some(second) and second.operator == :times)
 }
 
 pub spec fn largest_number(sum: Sum) -> Eighths {
@@ -52,13 +61,13 @@ pub spec fn carried(sum: Sum, method: Method, exact: Int) -> Number? {
   }
 }
 
-// Where a method ends up, or none if any step went below zero.
+// Where a method ends up, or none if any step went below zero or was ∞ × 0.
 pub spec fn outcome(sum: Sum, method: Method) -> Number? {
   middle = carried(sum, method, opening(sum)) else return none
   if method == :mistaken(:round_at_end) { return carried(sum, :right, true_total(sum)) }
   second = sum.second else return middle
-  :finite(from) = middle else return middle
-  carried(sum, method, after(from, second))
+  if middle is :finite(from) { return carried(sum, method, after(from, second)) }
+  if second.operator == :times and second.operand.eighths() == 0 { none } else { middle }
 }
 
 spec fn is_exact(hop: Hop) -> Bool {
@@ -82,13 +91,15 @@ pub spec fn is_working(working: Working, sum: Sum, method: Method) -> Bool {
     and outcome(sum, method) == some(second.kept)
 }
 
-// What someone who follows the method would answer, or none if their working goes below zero.
+// What someone who follows the method would answer, or none if their working is refused. Nobody can
+// choose between orders that mix × with + or −.
 pub spec fn answer(question: Question, method: Method) -> Answer? {
   written = outcome(question.sum, method) else return none
   if question.kind == :result {
     return if written is :finite(a) { Answer.number(a / 64) } else { Answer.infinity }
   }
 
+  if products(question.sum) == 1 and question.sum.second is not none { return none }
   other = outcome(swapped(question.sum), method) else return none
   total = true_total(question.sum)
   match (written, other) {
@@ -109,11 +120,12 @@ spec fn runs_past_120(sum: Sum, method: Method) -> Bool {
 }
 
 pub spec fn is_plain_sum(sum: Sum) -> Bool {
-  not runs_past_120(sum, :right)
+  products(sum) == 0
+    and not runs_past_120(sum, :right)
     and every belief: Belief { not runs_past_120(sum, :mistaken(belief)) }
 }
 
-// Whether it has nothing past 120, by any method and in any order that it asks about.
+// Whether it has no ×, and nothing past 120, by any method and in any order that it asks about.
 pub spec fn is_plain(question: Question) -> Bool {
   is_plain_sum(question.sum) and (question.kind == :result or is_plain_sum(swapped(question.sum)))
 }

@@ -55,7 +55,8 @@ pub fn Answer.can_be_given(self) -> Bool {
   }
 }
 
-// What someone who follows this method would answer, or none if their working goes below zero.
+// What someone who follows this method would answer, or none if their working is refused. An order
+// that mixes × with + or − has no answer either.
 pub fn Question.answer_by(self, method: Method) -> Answer? {
   claim result == paper.answer(self, method)
   claim never panics
@@ -65,6 +66,7 @@ pub fn Question.answer_by(self, method: Method) -> Answer? {
 
   written = (try @sum.work(method)).result()
   if @kind == :result { return answer_for(written) }
+  if @sum.is_mixed() { return none }
   reordered = (try @sum.reordered().work(method)).result()
   :choice(closer(written, reordered, @sum.true_total()))
 }
@@ -201,6 +203,14 @@ pub proof fn examples_are_diagnostic(example: Example) {
   claim right != wrong
   claim right.can_be_given() and wrong.can_be_given()
   claim example.diagnose(wrong) == :follows(example.target)
+}
+
+// Both orders of an order question have the true total that it names.
+pub proof fn orders_share_a_total(example: Example) {
+  spec sum = example.question.sum
+  claim if example.question.kind == :order {
+    not sum.is_mixed() and sum.reordered().true_total() == sum.true_total()
+  }
 }
 
 // The answer that's marked is where the working that's explained ends up. So nobody is marked wrong

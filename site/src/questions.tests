@@ -24,6 +24,15 @@ test "a sum isn't plain if any method takes it past 120, in an order that's aske
   expect result_of("(96 − 16) + 32").is_plain() and not order_of("(96 − 16) + 32").is_plain()
 }
 
+test "an order question can be all products, but can't mix them with + or −" {
+  expect order_of("(0.125 × 0.5) × 6").answer_by(:right) == some(:choice(:reordered))
+  expect order_of(each("(3 × 7) + 1", "(16 − 1) × 3")).answer_by(:right) is none
+}
+
+test "a sum with a product isn't plain" {
+  expect not result_of(each("3 × 7", "(3 × 7) + 1", "(1 + 2) × 7")).is_plain()
+}
+
 test "an order question has no answer if either order leaves the line" {
   expect order_of("(1 + 4) − 2").answer_by(:right) is none
 }

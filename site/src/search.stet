@@ -100,7 +100,7 @@ fn Terms.shuffled(seed: Int) -> Terms {
   var starts = Tiny.all()[1..].map(tiny => (tiny, digit_count(tiny)))
   var steps = List<(Step, Int)>()
   for (operand, digits) in starts {
-    for operator in Operator.all { steps.push((Step { operator, operand }, digits)) }
+    for operator in [Operator.plus, :minus] { steps.push((Step { operator, operand }, digits)) }
   }
 
   var rng = random.new(seed)

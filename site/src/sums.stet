@@ -10,6 +10,7 @@ import ./rounding
 pub table Operator | symbol: Str {
   plus             | "+"
   minus            | "−"
+  times            | "×"
 }
 
 pub data Step { operator: Operator, operand: Tiny }
@@ -45,11 +46,13 @@ pub fn Step.applied_to(self, from: Int) -> Int {
   match @operator {
     :plus => from + @operand.parts()
     :minus => from - @operand.parts()
+    :times => from * @operand.eighths() / 8  // `products_are_exact` shows that nothing is dropped.
   }
 }
 
 pub fn Step.text(self) -> Text {
-  claim result.bytes.strip_prefix(if @operator == :plus { "+ " } else { "− " }) is some(number)
+  spec sign = if @operator == :plus { "+ " } else if @operator == :minus { "− " } else { "× " }
+  claim result.bytes.strip_prefix(sign) is some(number)
     and numerals.billionths(number) == some(125_000_000 * @operand.eighths())
 
   "{@operator.symbol} {decimal(@operand.eighths())}"
@@ -68,10 +71,19 @@ pub fn Sum.true_total(self) -> Int {
   @second?.applied_to(opening) else opening
 }
 
+fn Sum.has_product(self) -> Bool {
+  @first.operator == :times or @second?.operator == some(:times)
+}
+
+// Whether it has both × and another operation, so that its true total depends on their order.
+pub fn Sum.is_mixed(self) -> Bool {
+  @second is some(second) and (@first.operator == :times) != (second.operator == :times)
+}
+
 // The same sum with its steps in the other order.
 pub fn Sum.reordered(self) -> Sum {
   claim result == paper.swapped(self)
-  claim result.true_total() == @true_total()
+  claim @is_mixed() or result.true_total() == @true_total()
 
   second = @second else return self
   Sum { start: @start, first: second, second: @first }
@@ -81,7 +93,7 @@ pub fn Sum.largest_term(self) -> Eighths {
   max(max(@start.eighths(), @first.operand.eighths()), @second?.operand.eighths() else 0)
 }
 
-// Returns none if a step goes below zero.
+// Returns none if a step goes below zero, or is ∞ × 0.
 pub fn Sum.work(self, method: Method) -> Working? {
   claim (result is none) == (paper.outcome(self, method) is none)
   claim if result is some(working) {
@@ -95,6 +107,7 @@ pub fn Sum.work(self, method: Method) -> Working? {
 }
 
 fn Sum.hop(self, from: Number, step: Step, method: Method, is_last: Bool) -> Hop? {
+  if from == :infinity and step.operator == :times and step.operand.code == 0 { return none }
   :finite(parts) = from else return Hop { from, step, exact: :infinity, kept: :infinity }
   exact = step.applied_to(parts)
   if exact < 0 { return none }
@@ -112,11 +125,13 @@ fn Sum.hop(self, from: Number, step: Step, method: Method, is_last: Bool) -> Hop
   Hop { from, step, exact: :finite(exact), kept }
 }
 
-// Whether no method's working goes past the last value.
+// Whether it has no ×, and no method's working goes past the last value.
 pub fn Sum.is_plain(self) -> Bool {
   claim result == paper.is_plain_sum(self)
 
-  not @runs_past_the_end(:right) and not Belief.all.any(it => @runs_past_the_end(:mistaken(it)))
+  not @has_product()
+    and not @runs_past_the_end(:right)
+    and not Belief.all.any(it => @runs_past_the_end(:mistaken(it)))
 }
 
 fn Sum.runs_past_the_end(self, method: Method) -> Bool {
@@ -130,7 +145,7 @@ pub fn Sum.landmarks(self) -> List<Number> {
 }
 
 // The brief's rule. The right method works out each step exactly, from what the step before it
-// kept, and rounds that at once. It only gives up on a step below zero.
+// kept, and rounds that at once. It only gives up on a step below zero, and on ∞ × 0.
 pub proof fn rounds_after_each_operation(sum: Sum) {
   spec opening = sum.first.applied_to(sum.start.parts())
   spec ending = sum.work(:right)?.result()
@@ -139,9 +154,31 @@ pub proof fn rounds_after_each_operation(sum: Sum) {
   } else if rounding.stored(opening) is :finite(kept) {
     spec closing = sum.second?.applied_to(kept) else kept
     if closing < 0 { ending is none } else { ending == some(rounding.stored(closing)) }
+  } else if sum.second is some(second)
+      and second.operator == :times
+      and second.operand.parts() == 0 {
+    ending is none
   } else {
     ending == some(:infinity)
   }
+}
+
+// Parts are fine enough for any product, in a working by any method and in a true total.
+pub proof fn products_are_exact(sum: Sum, method: Method) {
+  spec opening = sum.first.applied_to(sum.start.parts())
+  claim is_exact_product(sum.start.parts(), sum.first, opening)
+  claim if sum.second is some(second) { is_exact_product(opening, second, sum.true_total()) }
+  claim if sum.work(method) is some(working) {
+    every hop in working.hops() {
+      if hop.from is :finite(from) and hop.exact is :finite(exact) {
+        is_exact_product(from, hop.step, exact)
+      }
+    }
+  }
+}
+
+spec fn is_exact_product(from: Int, step: Step, exact: Int) -> Bool {
+  step.operator != :times or 512 * exact == from * step.operand.parts()
 }
 
 // However the working goes, the right answer has a place for someone to click.

@@ -124,8 +124,12 @@ pub fn summary(standings: [Standing]) -> Text {
 }
 
 // How a mistaken method's result compares with the right one.
-pub fn comparison(mistaken: Number?, right: Number) -> Text {
-  result = mistaken else return "leaves the line"
+pub fn comparison(sum: Sum, mistaken: Number?, right: Number) -> Text {
+  result = mistaken else {
+    // The first step is the same for all methods, and × can't take a later one below zero.
+    return if sum.second?.operator == some(:times) { "∞ × 0 gives NaN" } else { "leaves the line" }
+  }
+
   if result == right { return "gets away with it" }
   :finite(own) = result else return "overflows"
   if not result.is_value() { return "isn't even a value" }
@@ -146,5 +150,19 @@ pub fn why_off_the_line(sum: Sum) -> Text {
     (sum.start.number(), sum.first)
   }
 
-  "{from.text()} {step.text()} is below zero, and this format has no sign. Try another number."
+  problem = if from == :infinity {
+    "gives NaN in a real float, and this format has no NaN"
+  } else {
+    "is below zero, and this format has no sign"
+  }
+
+  "{from.text()} {step.text()} {problem}. Try another number."
+}
+
+pub fn fused_multiply_add(sum: Sum) -> Text? {
+  claim (result is not none)
+    == (sum.first.operator == :times and sum.second?.operator is some(:plus | :minus))
+
+  if sum.first.operator != :times or not sum.is_mixed() { return none }
+  "Here, rounding only at the end is what a fused multiply-add does. It keeps the product exact, and rounds just once."
 }

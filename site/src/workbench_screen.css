@@ -1,4 +1,5 @@
 h2 { text-align: center; scroll-margin-top: 2rem }
+.fused { text-align: center }
 .steps { display: flex; flex-wrap: wrap; gap: 0.75rem }
 .results { display: grid; grid-template-columns: repeat(auto-fit, minmax(9.5rem, 1fr)); gap: 0.5rem }
 

@@ -21,6 +21,7 @@ pub view WorkbenchScreen() {
     } else {
       <p class="off-the-line" role="status">{wording.why_off_the_line(bench.sum)}</p>
     }
+    if wording.fused_multiply_add(bench.sum) is some(note) { <p class="faint fused">{note}</p> }
     <NumberLine
       home={Viewport.around(bench.sum.landmarks())}
       picked={none}
@@ -48,7 +49,7 @@ view Results(right: Working) {
       >
         <span>{belief.title}</span>
         <b>{result?.text() else "none"}</b>
-        <small>{wording.comparison(result, right.result())}</small>
+        <small>{wording.comparison(bench.sum, result, right.result())}</small>
       </button>
     }
   </div>

@@ -108,3 +108,56 @@ test "on the narrowest phone, the search's button stays on its sheet" {
   tab.resize(320, 700)
   expect tab.bounding_box(css(".tools button:last-child")).x >= tab.bounding_box(css(".sheet")).x
 }
+
+test "products are worked by all five methods, and their exact results are shown whole" {
+  tab = open_workbench()
+  for (text, expected) in [
+    ("3 × 7", "20 22 20 20 21"),
+    ("11 × 11", "120 120 120 120 ∞"),
+    ("0.25 × 0.25", "0 0.125 0 0 0"),
+    ("0.375 × 0.5", "0.25 0.25 0.125 0.25 0.25"),
+  ] {
+    enter_sum(tab, text)
+    expect results(tab) == expected
+  }
+
+  expect tab.texts(css(".close-up h3")) == ["0.375 × 0.5 = 0.1875"]
+  expect tab.texts(css(".binary")) == ["In binary it's 0.0011, and only three places fit."]
+}
+
+test "the largest and the smallest true totals are shown whole, on a phone too" {
+  tab = open_workbench()
+  tab.resize(each(320, 1280), 700)
+  for (text, stored, total) in [
+    ("(120 × 120) × 120", "∞", "true total 1728000"),
+    ("(0.125 × 0.125) × 0.125", "0", "true total 0.001953125"),
+  ] {
+    enter_sum(tab, text)
+    expect tab.texts(css(".result.right :is(b, small)")) == [stored, total]
+    expect not tab.overflows_horizontally(css(".result.right"))
+    expect not tab.overflows_horizontally(css("html"))
+  }
+}
+
+test "∞ × 0 and a step below zero are each refused for their own reason" {
+  tab = open_workbench()
+  enter_sum(tab, "(16 × 8) × 0")
+  expect tab.texts(css(".off-the-line, .result"))
+    == ["∞ × 0 gives NaN in a real float, and this format has no NaN. Try another number."]
+  enter_sum(tab, "(1 − 2) × 0")
+  expect tab.texts(css(".off-the-line, .result"))
+    == ["1 − 2 is below zero, and this format has no sign. Try another number."]
+  enter_sum(tab, "(11 × 11) × 0")
+  expect results(tab) == "0 0 0 0 none" and tab.texts(css(".result small"))[4] == "∞ × 0 gives NaN"
+}
+
+test "the fused multiply-add is named just where a product is followed by + or −" {
+  tab = open_workbench()
+  for index, text in [
+    "(3 × 7) + 1", "(3 × 7) − 1", "(3 + 7) × 2", "(3 × 7) × 2", "(3 + 7) − 1", "3 × 7",
+  ] {
+    enter_sum(tab, text)
+    expect tab.has_text(css(".sheet"), "rounding only at the end is what a fused multiply-add does")
+      == (index < 2)
+  }
+}
