@@ -1,6 +1,7 @@
 // Lets tests write and read numbers and sums as the page shows them.
 import ./beliefs { Belief }
 import ./coach
+import ./edges { Edge }
 import ./format { Eighths, Tiny }
 import ./numbers { Number }
 import ./questions { Example, Kind, Question }
@@ -43,8 +44,9 @@ pub fn numbers_in(text: Str) -> List<Number> {
   words.filter(word => word == "∞" or word.to_float() is not none).map(word => number(word))
 }
 
-pub fn example(kind: Kind, text: Str, target: Belief) -> Example {
-  Example.of(Question { kind, sum: sum(text) }, target) else panic("{text} isn't an example")
+pub fn example(kind: Kind, text: Str, target: Belief, edge: Edge? = none) -> Example {
+  Example.of(Question { kind, sum: sum(text) }, target, edge: edge)
+    else panic("{text} isn't an example")
 }
 
 // An example of each form that the coach asks for, with at least this many digits.

@@ -4,6 +4,7 @@
 // It repeats some of sums.stet on purpose. If it called those helpers, one slip would change both.
 // It does share the ways to round one number, since their own claims leave each a single answer.
 import ./beliefs { Belief, Method }
+import ./edges { Edge }
 import ./format { Eighths }
 import ./numbers { Number }
 import ./questions { Answer, Question }
@@ -165,4 +166,47 @@ pub spec fn is_diagnostic(question: Question, target: Belief) -> Bool {
       given == right or other == one or answer(question, :mistaken(other)) != some(given)
     }
   }
+}
+
+// README.md's table of the second round, whose columns are stages 0, 1 and 2.
+pub spec fn is_edge_question(question: Question, edge: Edge, stage: Int) -> Bool {
+  sum = question.sum
+  total = true_total(sum)
+  stored = outcome(sum, :right) else return false
+  asks_result = question.kind == :result
+  is_all_products = products(sum) == if sum.second is none { 1 } else { 2 }
+  subtracts = asks_result and total > 0 and sum.second is some(second) and second.operator == :minus
+  from_sum = subtracts and sum.first.operator == :plus
+  from_product = subtracts and sum.first.operator == :times
+  match (edge, stage) {
+    (:overflow, 0) => asks_result and stored == :infinity
+    (:overflow, 1) => asks_result and total > last_value and stored == :finite(last_value)
+    (:overflow, 2) => just_one_order_ends_at(question, :infinity)
+    (:underflow, 0) => asks_result
+      and is_all_products
+      and stored is :finite(kept)
+      and 0 < kept < 512
+      and kept != total
+    (:underflow, 1) => asks_result and is_all_products and total > 0 and stored == :finite(0)
+    (:underflow, 2) => is_all_products and just_one_order_ends_at(question, :finite(0))
+    (:cancellation, 0) => from_sum and stored == :finite(0)
+    (:cancellation, 1) => from_product and stored == :finite(0)
+    (:cancellation, 2) =>
+      (from_sum or from_product) and stored is :finite(kept) and kept >= 2 * total
+    else => false
+  }
+}
+
+spec fn just_one_order_ends_at(question: Question, ending: Number) -> Bool {
+  question.kind == :order
+    and outcome(question.sum, :right) is some(a)
+    and outcome(swapped(question.sum), :right) is some(b)
+    and a != b
+    and (a == ending or b == ending)
+}
+
+// Whether it's one of the edge's three questions, or is plain if there's no edge.
+pub spec fn suits(question: Question, about: Edge?) -> Bool {
+  edge = about else return is_plain(question)
+  any stage in 0..3 { is_edge_question(question, edge, stage) }
 }

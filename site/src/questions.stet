@@ -1,6 +1,7 @@
 // Questions, their answers, and what an answer says about the person who gave it.
 import json { Json }
 import ./beliefs { Belief, Method }
+import ./edges { Edge }
 import ./format { Eighths }
 import ./numbers { Number }
 import ./numerals
@@ -118,19 +119,37 @@ pub fn Question.is_plain(self) -> Bool {
   @sum.is_plain() and (@kind == :result or @sum.reordered().is_plain())
 }
 
-// A question that's aimed at one belief. The drill asks nothing else, and one that doesn't expose
-// its target can't be made, or loaded from storage.
-pub type Example { pub readonly question: Question, pub readonly target: Belief }
+fn Question.suits(self, about: Edge?) -> Bool {
+  claim result == paper.suits(self, about)
+
+  if about is some(edge) { edge.stage_of(self) is not none } else { @is_plain() }
+}
+
+// A question that's aimed at one belief, and is either plain or about an edge. The drill asks
+// nothing else, and one that doesn't expose its target or suit its edge can't be made, or loaded
+// from storage.
+pub type Example {
+  pub readonly question: Question,
+  pub readonly target: Belief,
+  pub readonly edge: Edge? = none,
+}
   claim @question.exposes(@target)
-  claim @question.is_plain()
+  claim @question.suits(@edge)
 
 pub Example is Json
 
-pub fn Example.of(question: Question, target: Belief) -> Example? {
-  claim (result is not none) == (paper.is_diagnostic(question, target) and paper.is_plain(question))
-  claim if result is some(example) { example.question == question and example.target == target }
+pub fn Example.of(question: Question, target: Belief, edge: Edge? = none) -> Example? {
+  claim (result is not none)
+    == (paper.is_diagnostic(question, target) and paper.suits(question, edge))
+  claim if result is some(example) {
+    example.question == question and example.target == target and example.edge == edge
+  }
 
-  if question.exposes(target) and question.is_plain() { Example { question, target } } else { none }
+  if question.exposes(target) and question.suits(edge) {
+    Example { question, target, edge }
+  } else {
+    none
+  }
 }
 
 pub fn Example.answer_by(self, method: Method) -> Answer {
