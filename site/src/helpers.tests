@@ -56,3 +56,10 @@ pub fn examples(least_digits: Int, seed: Int) -> List<Example> {
     search.find(request, [], seed + stage) else panic("there's no such example")
   }))
 }
+
+// The second round's nine questions, in order.
+pub fn edge_examples(seed: Int) -> List<Example> {
+  Edge.all.flat_map(edge => List.filled_by(edges.stage_count, stage => {
+    search.find_at_edge(edge, stage, [], seed) else panic("there's no such example")
+  }))
+}

@@ -2,6 +2,7 @@
 // written with, so 9 + 8 has size 2 and (16 + 1) − 0.5 has size 5.
 import random
 import ./beliefs { Belief }
+import ./edges { Edge, Stage }
 import ./format { Tiny }
 import ./numbers { parts_per_eighth }
 import ./numerals
@@ -44,7 +45,7 @@ pub fn find(request: Request, avoid: [Sum], seed: Int) -> Example? {
     }
   }
 
-  terms = Terms.shuffled(seed)
+  terms = Terms.shuffled(seed, [:plus, :minus], [:plus, :minus])
   for digits in request.least_digits..=request.form.terms * most_digits_in_a_term {
     found = terms.first_sum(request.form.terms, digits, sum => fits(request, sum, avoid))
     if found is some(sum) {
@@ -58,7 +59,69 @@ pub fn find(request: Request, avoid: [Sum], seed: Int) -> Example? {
 fn fits(request: Request, sum: Sum, avoid: [Sum]) -> Bool {
   example = Example.of(Question { kind: request.form.kind, sum }, request.belief) else return false
   is_new = not avoid.has(sum) and not avoid.has(sum.reordered())
-  is_new and has_form(example, request.form) and is_fair(example, request.form)
+  is_new
+    and has_form(example, request.form)
+    and is_fair(example, tests_a_tie: request.form == :tie_going_up)
+}
+
+// The same, for one of an edge's three questions. It may be aimed at any belief.
+pub fn find_at_edge(edge: Edge, stage: Stage, avoid: [Sum], seed: Int) -> Example? {
+  claim if result is some(example) { is_wanted_at_edge(example, edge, stage, avoid) }
+
+  // Leaving out the operations that the edge can't have only saves time.
+  terms = match edge {
+    :overflow => Terms.shuffled(seed, Operator.all, Operator.all)
+    :underflow => Terms.shuffled(seed, [:times], [:times])
+    :cancellation => Terms.shuffled(seed, [:plus, :times], [:minus])
+  }
+
+  for digits in 2..=3 * most_digits_in_a_term {
+    for count in 2..=3 {
+      found =
+        terms.first_sum(count, digits, sum => edge_example(edge, stage, sum, avoid) is not none)
+      if found is some(sum) { return edge_example(edge, stage, sum, avoid) }
+    }
+  }
+
+  none
+}
+
+spec fn is_wanted_at_edge(example: Example, edge: Edge, stage: Stage, avoid: [Sum]) -> Bool {
+  sum = example.question.sum
+  example.edge == some(edge)
+    and edge.stage_of(example.question) == some(stage)
+    and not avoid.has(sum)
+    and not avoid.has(sum.reordered())
+}
+
+// An edge question is aimed at the first of these that it exposes. Rounding at the end leads, since
+// what a middle result loses is the lesson of most edges.
+const edge_targets: List<Belief> = [:round_at_end, :even_spacing, :chopping, :ties_up]
+
+fn edge_example(edge: Edge, stage: Stage, sum: Sum, avoid: [Sum]) -> Example? {
+  claim if result is some(example) { is_wanted_at_edge(example, edge, stage, avoid) }
+
+  question = Question { kind: edge.kind_at(stage), sum }
+  if edge.stage_of(question) != some(stage) or multiplies_by_one(sum) { return none }
+  if avoid.has(sum) or avoid.has(sum.reordered()) { return none }
+  form: Form = if question.kind == :order { :better_order } else { :two_steps }
+  for target in edge_targets {
+    example = Example.of(question, target, edge: edge) else continue
+
+    // Cancellation would run out of sums if the larger number had to come first.
+    is_well_formed = edge == :cancellation or has_form(example, form)
+    if is_well_formed and is_fair(example, tests_a_tie: false) { return example }
+  }
+
+  none
+}
+
+// That would only be a shorter sum in disguise.
+fn multiplies_by_one(sum: Sum) -> Bool {
+  times_one = Step { operator: :times, operand: format.below(8) }
+  sum.first == times_one
+    or sum.second == some(times_one)
+    or Step { ..sum.first, operand: sum.start } == times_one
 }
 
 fn has_form(example: Example, form: Form) -> Bool {
@@ -77,7 +140,7 @@ fn has_form(example: Example, form: Form) -> Bool {
 }
 
 // Leaves out examples that someone could get wrong for a reason other than their belief.
-fn is_fair(example: Example, form: Form) -> Bool {
+fn is_fair(example: Example, tests_a_tie: Bool) -> Bool {
   working = example.working(:right)
   points = example.landmarks().map(it => it.nearest_point()).sorted()
   reach = points[points.size - 1] - points[0]
@@ -86,7 +149,7 @@ fn is_fair(example: Example, form: Form) -> Bool {
   // Going down at a tie may only mean that someone mistook which neighbor is even. So an example of
   // chopping only has a tie when that's what it's meant to test.
   has_tie = working.hops().any(hop => rounding.is_tie(hop.exact))
-  form == :tie_going_up or not (example.target == :chopping and has_tie)
+  tests_a_tie or not (example.target == :chopping and has_tie)
 }
 
 fn digit_count(tiny: Tiny) -> Int {
@@ -94,32 +157,38 @@ fn digit_count(tiny: Tiny) -> Int {
 }
 
 // What sums are built from, each with its number of digits. Zero is left out, as too dull.
-data Terms { starts: List<(Tiny, Int)>, steps: List<(Step, Int)> }
+data Terms { starts: List<(Tiny, Int)>, firsts: List<(Step, Int)>, seconds: List<(Step, Int)> }
 
-fn Terms.shuffled(seed: Int) -> Terms {
+// `firsts` and `seconds` are the operations that each step may have.
+fn Terms.shuffled(seed: Int, firsts: [Operator], seconds: [Operator]) -> Terms {
   var starts = Tiny.all()[1..].map(tiny => (tiny, digit_count(tiny)))
+  operators = Operator.all.filter(it => firsts.has(it) or seconds.has(it))
   var steps = List<(Step, Int)>()
   for (operand, digits) in starts {
-    for operator in [Operator.plus, :minus] { steps.push((Step { operator, operand }, digits)) }
+    for operator in operators { steps.push((Step { operator, operand }, digits)) }
   }
 
   var rng = random.new(seed)
   rng.shuffle(edit starts)
   rng.shuffle(edit steps)
-  Terms { starts, steps }
+  Terms {
+    starts,
+    firsts: steps.filter(((step, _)) => firsts.has(step.operator)),
+    seconds: steps.filter(((step, _)) => seconds.has(step.operator)),
+  }
 }
 
 // Tries each sum that has this many terms and exactly this many digits.
 fn Terms.first_sum(self, terms: Int, digits: Int, is_wanted: fn(Sum) -> Bool) -> Sum? {
   for (start, start_digits) in @starts {
-    for (first, first_digits) in @steps {
+    for (first, first_digits) in @firsts {
       digits_left = digits - start_digits - first_digits
       if terms == 2 and digits_left == 0 and is_wanted(Sum { start, first }) {
         return Sum { start, first }
       }
 
       if terms == 2 or digits_left <= 0 { continue }
-      for (second, second_digits) in @steps {
+      for (second, second_digits) in @seconds {
         sum = Sum { start, first, second }
         if second_digits == digits_left and is_wanted(sum) { return sum }
       }

@@ -1,4 +1,4 @@
-import ./helpers { examples }
+import ./helpers { edge_examples, examples }
 import ./viewport { Viewport }
 
 fn size(example: Example) -> Int {
@@ -83,4 +83,41 @@ test "when neither order is closer, that's because they give the same result" (s
   request = Request { belief: :ties_up, form: :equal_orders, least_digits: 2 + seed % 5 }
   example = must_find(request, [], seed)
   expect example.working(:right).result() == example.reordered_working(:right).result()
+}
+
+// These sizes come from a separate enumeration of every sum.
+test "each of the nine edge questions is found at the smallest size that it can be" {
+  found = edge_examples(each(0..5))
+  expect found.map(it => size(it)) == [3, 4, 4, 6, 6, 7, 6, 7, 8]
+  expect found.map(it => it.question.kind.name).join(" ")
+    == "result result order result result order result result result"
+}
+
+// None of those found is another reordered, so a recent question can only rule out one of them.
+test "each edge question has more examples than the drill remembers, and they're all fair" {
+  set_time_limit(240s)
+  (edge, stage) = (each(Edge.all), each(0..edges.stage_count))
+  var found = List<Sum>()
+  for seed in 0..=20 {
+    example = find_at_edge(edge, stage, found, seed) else panic("it ran out")
+    sum = example.question.sum
+    expect not found.has(sum) and not found.has(sum.reordered())
+    found.push(sum)
+
+    home = Viewport.around(example.landmarks())
+    points = workings(example).flat_map(working => working.points())
+    expect points.all(point => home.has(point))
+    parts = points.map(point => point.nearest_point()).sorted()
+    right = example.working(:right)
+    expect parts[parts.size - 1] - parts[0] <= 24 * 64 * right.result().gap()
+    expect example.target != :chopping or not right.hops().any(hop => rounding.is_tie(hop.exact))
+    if example.question.kind == :order {
+      expect example.answer_by(:right) != :choice(:neither) and not sum.is_mixed()
+    } else if edge != :cancellation and sum.first.operator != :minus {
+      expect sum.start.eighths() >= sum.first.operand.eighths()
+    }
+
+    words = " {sum.text().replace("(", "").replace(")", "")} "
+    expect not words.contains(" × 1 ") and not words.starts_with(" 1 × ")
+  }
 }
