@@ -20,15 +20,24 @@ pub fn Attempt.diagnosis(self) -> Diagnosis {
   @example.diagnose(@answer)
 }
 
+// Whether it followed the belief on a plain question.
+pub spec fn Attempt.counts_against(self, belief: Belief) -> Bool {
+  @example.edge is none and @diagnosis() == :follows(belief)
+}
+
 // What one answer says about one belief. `missed` is a wrong answer that has some other cause.
 pub type Mark = passed | matched | missed
 
-// Returns none if the attempt has no bearing on the belief.
+// Returns none if the attempt has no bearing on the belief, as one about an edge never has.
 pub fn Attempt.mark_for(self, belief: Belief) -> Mark? {
-  claim (result == some(:matched)) == (@diagnosis() == :follows(belief))
-  claim (result == some(:passed)) == (@diagnosis() == :right and @example.target == belief)
-  claim (result is none) == (@example.target != belief and @diagnosis() != :follows(belief))
+  spec is_plain = @example.edge is none
+  claim (result == some(:matched)) == (is_plain and @diagnosis() == :follows(belief))
+  claim (result == some(:passed))
+    == (is_plain and @diagnosis() == :right and @example.target == belief)
+  claim (result is none)
+    == (not is_plain or (@example.target != belief and @diagnosis() != :follows(belief)))
 
+  if @example.edge is not none { return none }
   diagnosis = @diagnosis()
   if diagnosis == :follows(belief) { return :matched }
   if @example.target != belief { return none }
@@ -108,14 +117,14 @@ pub fn Standing.status(self) -> Status {
   if @marks.is_empty() { :untested } else { :testing }
 }
 
-// The number of the last question whose answer followed the belief, or 0 if none did.
+// The number of the last plain question whose answer followed the belief, or 0 if none did.
 pub spec fn last_followed(belief: Belief, attempts: [Attempt]) -> Int {
   claim 0 <= result <= attempts.size
   claim (result > 0 and result == attempts.size)
-    == (attempts.last()?.diagnosis() == some(:follows(belief)))
+    == (attempts.last() is some(latest) and latest.counts_against(belief))
 
   last = attempts.last() else return 0
-  if last.diagnosis() == :follows(belief) { return attempts.size }
+  if last.counts_against(belief) { return attempts.size }
   last_followed(belief, attempts[..attempts.size - 1])
 }
 
@@ -137,12 +146,10 @@ pub fn standing(belief: Belief, attempts: [Attempt]) -> Standing {
 
   // Nobody is suspected of a belief unless one of their answers followed it.
   claim result.belief == belief
-  claim if result.is_suspect() { attempts.any(it => it.diagnosis() == :follows(belief)) }
+  claim if result.is_suspect() { attempts.any(it => it.counts_against(belief)) }
 
-  // An answer that follows it is never overlooked.
-  claim if attempts.last() is some(last) and last.diagnosis() == :follows(belief) {
-    result.is_suspect()
-  }
+  // An answer to a plain question that follows it is never overlooked.
+  claim if attempts.last() is some(last) and last.counts_against(belief) { result.is_suspect() }
 
   claim result.latest_match == last_followed(belief, attempts)
   claim result.streak == streak_of(belief, attempts).size

@@ -2,9 +2,11 @@
 import json { Json }
 import ./beliefs { Belief }
 import ./coach { Attempt, Standing }
+import ./edges { Edge }
 import ./paper
 import ./questions { Answer, Example }
 import ./search
+import ./second_round { Progress }
 import ./ties
 
 // A sum isn't asked about again until this many others have been.
@@ -60,6 +62,13 @@ pub fn Drill.standings(self) -> List<Standing> {
   coach.standings(@attempts)
 }
 
+pub fn Drill.edges(self) -> List<Progress> {
+  claim result.size == Edge.all.size
+  claim every index, edge in Edge.all { result[index] == second_round.progress(edge, @attempts) }
+
+  Edge.all.map(edge => second_round.progress(edge, @attempts))
+}
+
 // Whether this question was chosen because its target was under suspicion.
 pub fn Drill.is_follow_up(self) -> Bool {
   coach.standing(@example().target, @attempts[..@question_number() - 1]).is_suspect()
@@ -90,7 +99,8 @@ pub fn Drill.advance(edit self, seed: Int) {
   claim @attempts == old @attempts
   claim if old @open is none { @open is not none } else { @open == old @open }
   claim if old @open is none and @open is some(next) {
-    is_well_aimed(next.target, @attempts)
+    second_round.is_in_turn(next, @attempts)
+      and (next.edge is not none or is_well_aimed(next.target, @attempts))
       and is_fresh(next, @attempts)
       and ties.is_due(next, @attempts)
   }
@@ -100,13 +110,13 @@ pub fn Drill.advance(edit self, seed: Int) {
   if @open is none { @open = next_example(@attempts, seed) }
 }
 
-// The next question is aimed at the belief that the last answer followed. Failing that, it's aimed
+// A plain question is aimed at the belief that the last answer followed. Failing that, it's aimed
 // at the freshest suspect, and never at a belief that's ruled out while another isn't.
 spec fn is_well_aimed(target: Belief, attempts: [Attempt]) -> Bool {
   aim = coach.standing(target, attempts)
   every belief: Belief {
     other = coach.standing(belief, attempts)
-    was_just_followed = attempts.last()?.diagnosis() == some(:follows(belief))
+    was_just_followed = attempts.last() is some(last) and last.counts_against(belief)
     is_fresher = coach.last_followed(belief, attempts) > coach.last_followed(target, attempts)
     (belief == target or not was_just_followed)
       and (not other.is_suspect() or (aim.is_suspect() and not is_fresher))
@@ -124,7 +134,8 @@ spec fn is_fresh(next: Example, attempts: [Attempt]) -> Bool {
 }
 
 fn next_example(attempts: [Attempt], seed: Int) -> Example {
-  claim is_well_aimed(result.target, attempts)
+  claim second_round.is_in_turn(result, attempts)
+  claim result.edge is not none or is_well_aimed(result.target, attempts)
   claim is_fresh(result, attempts)
   claim ties.is_due(result, attempts)
 
@@ -139,6 +150,13 @@ fn next_example(attempts: [Attempt], seed: Int) -> Example {
   prove is_well_aimed(aim.belief, attempts)
 
   recent = attempts[max(attempts.size - memory, 0)..].map(attempt => attempt.example.question.sum)
+
+  // The aim is only a belief that's ruled out if they all are.
+  if aim.is_cleared() and second_round.focus(attempts) is some(open) {
+    return search.find_at_edge(open.edge, open.streak, recent, seed)
+      else panic("every edge question has more examples than the memory")
+  }
+
   search.find(aim.request(), recent, seed)
     else panic("every request has more examples than the memory")
 }

@@ -21,6 +21,7 @@ fn slip(edit drill: Drill) {
 }
 
 fn statuses(drill: Drill) -> List<Status> { drill.standings().map(it => it.status()) }
+fn streaks(drill: Drill) -> List<Int> { drill.edges().map(it => it.streak) }
 
 test "twelve right answers rule out all four beliefs, and ask about order four times" (seed: u8) {
   var drill = Drill()
@@ -70,10 +71,14 @@ test "a slip that fits no belief raises no suspicion" {
 
 test "a belief that was ruled out can come back" {
   var drill = Drill()
-  for _ in 0..12 { play(edit drill, :right) }
+  for _ in 0..21 { play(edit drill, :right) }
   play(edit drill, :mistaken(:ties_up))
   expect statuses(drill) == [:suspected, :cleared, :cleared, :cleared]
   expect drill.example().target == :ties_up
+
+  // The edges stay passed, and aren't asked again.
+  for _ in 0..3 { play(edit drill, :right) }
+  expect streaks(drill) == [3, 3, 3] and drill.example().edge is none
 }
 
 test "a second answer, and an answer to a question that has gone, are both ignored" {
@@ -167,8 +172,10 @@ test "each right answer earns a longer example, and a mistake goes back to the s
 
 test "practice goes round all four beliefs, and never asks for more than five digits" {
   var drill = Drill()
-  for _ in 0..36 { play(edit drill, :right) }
-  for round in drill.attempts.chunks(4) { expect round.map(it => it.example.target) == Belief.all }
+  for _ in 0..45 { play(edit drill, :right) }
+  plain = drill.attempts.filter(it => it.example.edge is none)
+  expect plain.size == 36
+  for round in plain.chunks(4) { expect round.map(it => it.example.target) == Belief.all }
 
   // "every request has more examples…" relies on this.
   expect drill.standings().all(it => it.request().least_digits == 5)
@@ -261,4 +268,75 @@ test "whatever the seeds, ties that go down are put down to chopping, which is n
   }
 
   expect coach.standing(:chopping, drill.attempts).status() == :confirmed
+}
+
+fn after_right_answers(count: Int, seed: Int = 1) -> Drill {
+  var drill = Drill()
+  for turn in 0..count { play(edit drill, :right, seed + turn) }
+  drill
+}
+
+test "someone who's never wrong passes the edges at 15, 18 and 21, and then gets a plain sum" {
+  seed = each(0, 100, 200, 300)
+  var drill = after_right_answers(12, seed)
+  expect drill.attempts.all(it => it.example.edge is none)
+    and drill.edges().all(it => not it.is_tried)
+  standings = drill.standings()
+  for number in 13..=21 {
+    expect drill.example().edge == some(Edge.all[(number - 13) / 3])
+    play(edit drill, :right, seed + number)
+    expect drill.edges().map(it => it.is_passed()) == [number >= 15, number >= 18, number >= 21]
+  }
+
+  expect drill.standings() == standings and drill.right_count() == 21
+  expect drill.example().edge is none and drill.example().question.is_plain()
+}
+
+test "rounding late on overflow is named, leaves the beliefs alone, and gets another ∞" {
+  var drill = after_right_answers(12)
+  standings = drill.standings()
+  drill.open = helpers.example(:result, "(64 + 64) − 16", :chopping, edge: Edge.overflow)
+  drill.answer(drill.example(), :number(helpers.point("112")))
+  drill.advance(1)
+  expect drill.attempts[12].diagnosis() == :follows(:round_at_end)
+  expect drill.standings() == standings and not drill.is_follow_up()
+  expect drill.example().edge == some(:overflow) and drill.example().answer_by(:right) == :infinity
+}
+
+test "a mistake starts cancellation again, and forty more never repeat a sum within twenty" {
+  set_time_limit(240s)
+  var drill = after_right_answers(19)
+  drill.open = helpers.example(:result, "(1.5 × 1.75) − 2.5", :ties_up, edge: Edge.cancellation)
+  play(edit drill, :mistaken(:round_at_end))
+  expect drill.attempts[19].answer.text() == "0.125"
+  for seed in 0..40 {
+    sum = drill.example().question.sum
+    expect sum.first.operator == :plus and sum.second?.operator == some(:minus)
+    expect drill.example().answer_by(:right) == :number(0) and sum.true_total() > 0
+    recent = drill.attempts[drill.attempts.size - 20..].map(it => it.example.question.sum)
+    expect not recent.has(sum) and not recent.has(sum.reordered())
+    play(edit drill, :mistaken(drill.example().target), seed)
+  }
+
+  expect streaks(drill) == [3, 3, 0] and drill.right_count() == 19
+  expect statuses(drill) == [:cleared, :cleared, :cleared, :cleared]
+}
+
+test "a mistake at any of the nine edge questions starts just that edge again" {
+  set_time_limit(120s)
+  done = each(0..9)
+  var drill = after_right_answers(12 + done)
+  play(edit drill, :mistaken(drill.example().target))
+  expect streaks(drill) == List.filled_by(3, edge => if edge < done / 3 { 3 } else { 0 })
+  for count in 1..=3 {
+    expect drill.example().edge == some(Edge.all[done / 3])
+    play(edit drill, :right)
+    expect streaks(drill)[done / 3] == count
+  }
+}
+
+test "three right answers don't pass an edge unless they're to its three kinds of question" {
+  example = helpers.edge_examples(1)[each(0..3)]
+  attempts = List.filled(3, Attempt { example, answer: example.answer_by(:right) })
+  expect not second_round.progress(:overflow, attempts).is_passed()
 }

@@ -18,7 +18,9 @@ spec fn suits_streak(example: Example, streak: Int) -> Bool {
 
 // Whether this may be asked after those attempts.
 pub spec fn is_due(next: Example, attempts: [Attempt]) -> Bool {
-  next.target != :chopping or suits_streak(next, coach.streak_of(:chopping, attempts).size)
+  next.edge is not none
+    or next.target != :chopping
+    or suits_streak(next, coach.streak_of(:chopping, attempts).size)
 }
 
 pub spec fn were_all_due(attempts: [Attempt]) -> Bool {
