@@ -2,7 +2,7 @@
 import icons { Icon }
 import widgets/dialog
 import ./asking { Asking }
-import ./scoreboard { Scoreboard }
+import ./scoreboard { EdgeBoard, Scoreboard }
 import ./session
 import ./wording
 
@@ -25,10 +25,15 @@ pub view DrillScreen() {
           <span>"{session.current.right_count()} of {@answered} right"</span>
         }
       </div>
-      if session.standings.all(it => it.is_cleared()) {
+      if @example.edge is some(edge) and not session.edges.all(it => it.is_passed()) {
+        <p class="note second-round">
+          <Icon name={icons.mountain}/>
+          "Second round. This question is about {edge.name}."
+        </p>
+      } else if session.standings.all(it => it.is_cleared()) {
         <p class="note finished" role="status">
           <Icon name={icons.party_popper}/>
-          {wording.summary(session.standings)}
+          {wording.summary(session.standings, session.edges)}
         </p>
       } else if session.current.is_follow_up() {
         <p class="note follow-up">
@@ -45,11 +50,13 @@ pub view DrillScreen() {
     </section>
     <aside aria-label="Your progress">
       <Scoreboard standings={session.standings}/>
+      <EdgeBoard edges={session.edges}/>
       <details>
         <summary>"Remind me of the rule"</summary>
         <p>
           "Each operation is worked out exactly, and then rounded to the nearest value on the line. "
-          "A tie goes to the even neighbor, which is the one whose last bit is 0."
+          "A tie goes to the even neighbor, which is the one whose last bit is 0. "
+          "A result past 120 is stored as 120, until it reaches 124. From there it's ∞, and stays ∞."
         </p>
       </details>
       if @answered > 0 { <StartOver/> }

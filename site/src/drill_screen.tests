@@ -1,5 +1,7 @@
 import test_tabs { BrowserTab, css, wait }
-import ./browsing { answer, next, open_page, verdict }
+import ./browsing { answer, next, open_page, set_drill, verdict }
+import ./edges { Edge }
+import ./helpers { example, right_answers }
 
 with test_tabs
 
@@ -16,18 +18,33 @@ fn model_values() -> List<F64> {
 // Works out a sum as the page wrote it, and returns the stored result and the true total.
 fn work_out(written: Str, chops: Bool) -> (F64, F64) {
   bare = written.replace("(", "").replace(")", "").replace(" → ?", "")
-  terms =
-    bare.replace("− ", "-").replace("+ ", "").words().list().filter_map(word => word.to_float())
+  words = bare.words().list()
   values = model_values()
-  var stored = terms[0]
-  for term in terms[1..] {
-    exact = stored + term
+  start = words[0].to_float() else panic("that isn't a number")
+  var stored = start, total = start
+  for step in words[1..].chunks(2) {
+    exact = apply(stored, step[0], step[1])
+    total = apply(total, step[0], step[1])
     allowed = List.filled_by(64, code => code).filter(code => not chops or values[code] <= exact)
     best = allowed.min_by(code => ((values[code] - exact).abs().ordered_bits(), code % 2))
-    stored = values[best else panic("no value fits")]
+    stored = if exact >= 124.0 and not chops {
+      F64.infinity()
+    } else {
+      values[best else panic("no value fits")]
+    }
   }
 
-  (stored, terms.sum())
+  (stored, total)
+}
+
+fn apply(from: F64, symbol: Str, operand: Str) -> F64 {
+  number = operand.to_float() else panic("that isn't a number")
+  if symbol == "×" { from * number } else if symbol == "+" { from + number } else { from - number }
+}
+
+fn pick(tab: BrowserTab) -> F64? {
+  blank = tab.texts(css(".blank"))[0]
+  if blank == "∞" { F64.infinity() } else { blank.to_float() }
 }
 
 // Reads the question off the page, and answers it from the keyboard alone.
@@ -45,7 +62,7 @@ fn play(tab: BrowserTab, chops: Bool = false) {
   } else {
     (stored, _) = work_out(tab.texts(css(".equation"))[0], chops)
     expect tab.is_focused("Number line")
-    while tab.texts(css(".blank"))[0].to_float() != some(stored) { tab.press("right") }
+    while pick(tab) != some(stored) { tab.press("right") }
   }
 
   tab.press("enter")
@@ -58,7 +75,7 @@ fn go_on(tab: BrowserTab) {
 
 fn findings(tab: BrowserTab) -> List<Text> { tab.texts(css(".finding")) }
 
-test "someone who chops is found out and followed up, learns better, and finishes" {
+test "someone who chops is found out and followed up, learns better, and finishes the round" {
   set_time_limit(240s)
   tab = open_page()
   tab.focus("Number line")
@@ -87,7 +104,7 @@ test "someone who chops is found out and followed up, learns better, and finishe
   expect tab.texts(css(".progress span")) == ["Question 14", "12 of 14 right"]
   expect tab.count(css(".mark.passed")) == 12 and tab.count(css(".mark.matched")) == 2
   expect tab.texts(css(".finished")) == [
-    "All four are ruled out. Along the way, you stopped chopping. Keep going for practice, if you like.",
+    "All four are ruled out. Along the way, you stopped chopping. Next comes a second round, on overflow, underflow and cancellation.",
   ]
 }
 
@@ -123,4 +140,68 @@ test "a long run of marks shows only the latest" {
   play(tab)
   expect tab.count(css(".confirmed .mark.matched")) == 6 and tab.count(css(".confirmed .mark")) == 9
   expect tab.count(css(".confirmed .mark.passed")) == 1
+}
+
+fn edge_progress(tab: BrowserTab) -> List<Text> { tab.texts(css(".so-far")) }
+
+test "someone who's never wrong passes every edge by question 21, and Start over clears them" {
+  set_time_limit(240s)
+  tab = open_page()
+  tab.focus("Number line")
+  expect tab.texts(css(".edge h3")) == ["Overflow", "Underflow", "Cancellation"]
+  words: List<Text> = ["Not tried yet", "1 of 3", "2 of 3", "Passed"]
+  for number in 1..=21 {
+    if number > 1 { go_on(tab) }
+    expect tab.count(css(".second-round")) == Int(number > 12)
+    expect number <= 12 or tab.has_text(css(".second-round"), Edge.all[(number - 13) / 3].name)
+    play(tab)
+    expect verdict(tab)[0] == "Right."
+    expect findings(tab).all(it => it == "Ruled out") == (number >= 12)
+    expect edge_progress(tab) == [12, 15, 18].map(before => words[(number - before).clamp(0, 3)])
+    expect tab.count(css(".edge .mark.passed")) == max(number - 12, 0)
+  }
+
+  expect tab.texts(css(".finished")) == [
+    "All four are ruled out, and all three edges are passed. You never fell for any of them. Keep going for practice, if you like.",
+  ]
+  go_on(tab)
+  expect tab.count(css(".finished")) == 1 and not tab.has_text(css(".prompt"), "×")
+  tab.click("Start over")
+  tab.click("Erase them")
+  expect edge_progress(tab) == ["Not tried yet", "Not tried yet", "Not tried yet"]
+}
+
+fn open_overflow() -> BrowserTab {
+  tab = open_page()
+  set_drill(
+    tab,
+    right_answers(12),
+    example(:result, "(64 + 64) − 16", :chopping, edge: Edge.overflow),
+  )
+  tab
+}
+
+test "∞ is the right answer to an overflow, also after a reload" {
+  tab = open_overflow()
+  answer(tab, "∞")
+  for _ in 0..2 {
+    expect verdict(tab) == ["Right.", "The format stores ∞."] and edge_progress(tab)[0] == "1 of 3"
+    expect tab.texts(css(".progress span")) == ["Question 13", "13 of 13 right"]
+    tab.reload()
+  }
+}
+
+test "a mistake on an edge is named but raises no suspicion, and History has it under its edge" {
+  tab = open_overflow()
+  answer(tab, "112")
+  expect verdict(tab)[0] == "That's what rounding only at the end would give."
+  expect findings(tab).all(it => it == "Ruled out") and edge_progress(tab)[0] == "0 of 3"
+  next(tab)
+  expect work_out(tab.texts(css(".equation"))[0], false).0 == F64.infinity()
+  tab.click("History")
+  expect tab.texts(css("tbody tr:first-child td"))
+    == ["13", "(64 + 64) − 16", "Overflow", "112", "∞", "Rounding only at the end"]
+  expect not tab.has_text(css("tbody tr:nth-child(2)"), "Overflow")
+  tab.click("(64 + 64) − 16")
+  expect tab.texts(css(".result b")) == ["∞", "∞", "104", "112", "∞"]
 }

@@ -1,6 +1,7 @@
 // Lets tests write and read numbers and sums as the page shows them.
 import ./beliefs { Belief }
-import ./coach
+import ./coach { Attempt }
+import ./drill { Drill }
 import ./edges { Edge }
 import ./format { Eighths, Tiny }
 import ./numbers { Number }
@@ -62,4 +63,15 @@ pub fn edge_examples(seed: Int) -> List<Example> {
   Edge.all.flat_map(edge => List.filled_by(edges.stage_count, stage => {
     search.find_at_edge(edge, stage, [], seed) else panic("there's no such example")
   }))
+}
+
+// The first answers of someone who's never wrong.
+pub fn right_answers(count: Int) -> List<Attempt> {
+  var drill = Drill()
+  for seed in 0..count {
+    drill.advance(seed)
+    drill.answer(drill.example(), drill.example().answer_by(:right))
+  }
+
+  drill.attempts
 }

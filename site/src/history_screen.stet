@@ -7,7 +7,7 @@ import ./navigation
 import ./routes
 import ./session
 
-data Row { number: Int, question: Text, given: Text, right: Text, finding: Text }
+data Row { number: Int, question: Text, edge: Text, given: Text, right: Text, finding: Text }
 Row is fields.Fields
 
 fn row_for(index: Int, attempt: Attempt) -> Row {
@@ -18,6 +18,7 @@ fn row_for(index: Int, attempt: Attempt) -> Row {
       :result => sum.text()
       :order => "A: {sum.text()} or B: {sum.reordered().text()}"
     },
+    edge: attempt.example.edge?.title else "",
     given: attempt.answer.text(),
     right: attempt.example.answer_by(:right).text(),
     finding: match attempt.diagnosis() {
@@ -39,13 +40,15 @@ fn open_on_workbench(number: Int) {
 pub view HistoryScreen() {
   live attempts = session.current.attempts
   live rows = List.filled_by(@attempts.size, index => row_for(index, @attempts[index])).reversed()
+  live has_edges = @attempts.any(it => it.example.edge is not none)
   live columns = [
     data_table.column("number", "No.", numeric: true),
     data_table.column("question", "Question", sortable: false),
+    data_table.column("edge", "Edge"),
     data_table.column("given", "You said", sortable: false),
     data_table.column("right", "Answer", sortable: false),
     data_table.column("finding", "Looked like"),
-  ]
+  ].filter(column => @has_edges or column.field != "edge")
   live table = data_table.table(@rows, row => "{row.number}", @columns)
 
   <section class="sheet">

@@ -1,7 +1,7 @@
 h2, h3, p { margin: 0 }
 p { font-size: 0.85rem }
 
-.beliefs {
+.beliefs, .edges {
   display: grid;
   grid-template-columns: repeat(auto-fit, minmax(15rem, 1fr));
   gap: 0.6rem;
@@ -10,7 +10,7 @@ p { font-size: 0.85rem }
   list-style: none;
 }
 
-.belief {
+.belief, .edge {
   --tone: var(--faint);
   display: grid;
   gap: 0.15rem;
@@ -24,13 +24,13 @@ p { font-size: 0.85rem }
 
 .belief.suspected { --tone: var(--wary); border-color: var(--tone) }
 .belief.confirmed { --tone: var(--bad); border-color: var(--tone) }
-.belief.cleared { --tone: var(--good); border-color: var(--tone) }
+:is(.belief, .edge).cleared { --tone: var(--good); border-color: var(--tone) }
 
 h3 { font-size: 1rem }
 q { color: var(--faint); font-style: italic }
 
 .evidence { display: flex; flex-wrap: wrap; align-items: center; gap: 0.3rem 0.5rem; margin-top: 0.35rem }
-.finding { margin-inline-start: auto; color: var(--tone); font-size: 0.85rem; font-weight: 600 }
+.finding, .so-far { margin-inline-start: auto; color: var(--tone); font-size: 0.85rem; font-weight: 600 }
 .marks { display: flex; gap: 3px }
 
 .mark {

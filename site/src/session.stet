@@ -7,6 +7,7 @@ live saved = storage.slot("drill", Drill())
 
 pub live current = @saved.value
 pub live standings = @current.standings()
+pub live edges = @current.edges()
 
 // Whether a new drill is standing in for a damaged save, which lasts until the new one is saved. A
 // tab that read the save before it was damaged still has the answers.

@@ -7,6 +7,7 @@ import ./numerals { decimal, decimal_of_parts }
 import ./paper
 import ./questions { Answer, Example }
 import ./rounding
+import ./second_round { Progress }
 import ./sums { Sum }
 
 pub fn headline(example: Example, given: Answer) -> Text {
@@ -107,8 +108,8 @@ pub fn follow_up(belief: Belief) -> Text {
   "One of your answers looked like {belief.title.lower_ascii()}. Here's a small example that tests for it."
 }
 
-// The closing words, once every belief has been ruled out.
-pub fn summary(standings: [Standing]) -> Text {
+// How things stand, once every belief has been ruled out.
+pub fn summary(standings: [Standing], edges: [Progress]) -> Text {
   unlearned =
     standings.filter(it => it.marks.has(:matched)).map(it => it.belief.title.lower_ascii())
   history = match unlearned {
@@ -120,7 +121,11 @@ pub fn summary(standings: [Standing]) -> Text {
     }
   }
 
-  "All four are ruled out. {history} Keep going for practice, if you like."
+  if edges.all(it => it.is_passed()) {
+    "All four are ruled out, and all three edges are passed. {history} Keep going for practice, if you like."
+  } else {
+    "All four are ruled out. {history} Next comes a second round, on overflow, underflow and cancellation."
+  }
 }
 
 // How a mistaken method's result compares with the right one.
