@@ -94,3 +94,41 @@ test "an early save keeps its answers and its question, and three sums with no t
   tab.click("History")
   expect tab.texts(css("tbody td:nth-child(3)")) == ["56", "30", "40", "52", "16"]
 }
+
+// These were saved before there were edges, by someone who was never wrong.
+const first_round = [
+  `{"example":{"question":{"kind":"result","sum":{"start":{"code":33},"first":{"operator":"plus","operand":{"code":32}}}},"target":"ties_up"},"answer":{"number":128}}`,
+  `{"example":{"question":{"kind":"result","sum":{"start":{"code":53},"first":{"operator":"plus","operand":{"code":20}}}},"target":"chopping"},"answer":{"number":448}}`,
+  `{"example":{"question":{"kind":"result","sum":{"start":{"code":41},"first":{"operator":"plus","operand":{"code":20}},"second":{"operator":"plus","operand":{"code":33}}}},"target":"round_at_end"},"answer":{"number":224}}`,
+  `{"example":{"question":{"kind":"result","sum":{"start":{"code":48},"first":{"operator":"minus","operand":{"code":28}}}},"target":"even_spacing"},"answer":{"number":208}}`,
+  `{"example":{"question":{"kind":"result","sum":{"start":{"code":53},"first":{"operator":"minus","operand":{"code":28}},"second":{"operator":"minus","operand":{"code":28}}}},"target":"ties_up"},"answer":{"number":320}}`,
+  `{"example":{"question":{"kind":"result","sum":{"start":{"code":32},"first":{"operator":"minus","operand":{"code":8}},"second":{"operator":"plus","operand":{"code":52}}}},"target":"chopping"},"answer":{"number":448}}`,
+  `{"example":{"question":{"kind":"order","sum":{"start":{"code":30},"first":{"operator":"plus","operand":{"code":44}},"second":{"operator":"minus","operand":{"code":26}}}},"target":"round_at_end"},"answer":{"choice":"reordered"}}`,
+  `{"example":{"question":{"kind":"result","sum":{"start":{"code":42},"first":{"operator":"plus","operand":{"code":16}},"second":{"operator":"minus","operand":{"code":33}}}},"target":"even_spacing"},"answer":{"number":104}}`,
+  `{"example":{"question":{"kind":"order","sum":{"start":{"code":37},"first":{"operator":"plus","operand":{"code":24}},"second":{"operator":"plus","operand":{"code":51}}}},"target":"ties_up"},"answer":{"choice":"neither"}}`,
+  `{"example":{"question":{"kind":"result","sum":{"start":{"code":25},"first":{"operator":"plus","operand":{"code":2}}}},"target":"chopping"},"answer":{"number":40}}`,
+  `{"example":{"question":{"kind":"order","sum":{"start":{"code":54},"first":{"operator":"plus","operand":{"code":38}},"second":{"operator":"plus","operand":{"code":26}}}},"target":"round_at_end"},"answer":{"choice":"reordered"}}`,
+  `{"example":{"question":{"kind":"order","sum":{"start":{"code":50},"first":{"operator":"plus","operand":{"code":47}},"second":{"operator":"plus","operand":{"code":26}}}},"target":"even_spacing"},"answer":{"choice":"reordered"}}`,
+]
+
+const practice_question = `{"question":{"kind":"result","sum":{"start":{"code":34},"first":{"operator":"minus","operand":{"code":23}}}},"target":"ties_up"}`
+
+test "a finished drill from before the edges opens at its question, and goes on to overflow" {
+  tab = open_page()
+  tab.store(
+    :local,
+    "drill",
+    "\{\"attempts\":[{first_round.join(",")}],\"open\":{practice_question}}",
+  )
+  tab.reload()
+  wait(1s)
+  expect tab.texts(css(".progress span, .equation"))
+    == ["Question 13", "12 of 12 right", "10 − 3.75 → ?"]
+  expect tab.texts(css(".finding")) == ["Ruled out", "Ruled out", "Ruled out", "Ruled out"]
+  expect tab.texts(css(".so-far")) == ["Not tried yet", "Not tried yet", "Not tried yet"]
+  browsing.answer(tab, "6")
+  next(tab)
+  expect tab.has_text(css(".second-round"), "overflow")
+  browsing.answer(tab, "∞")
+  expect tab.texts(css(".so-far")) == ["1 of 3", "Not tried yet", "Not tried yet"]
+}
