@@ -1,7 +1,7 @@
 import test_tabs { BrowserTab, css, wait }
 import ./browsing { answer, next, open_at, open_page, set_drill, verdict }
 import ./coach { Attempt }
-import ./helpers { example, examples }
+import ./helpers { edge_examples, example, examples }
 
 with test_tabs
 
@@ -31,7 +31,7 @@ test "on the narrowest phone, nothing sticks out of its sheet" {
   set_time_limit(120s)
   tab = open_page()
   tab.resize(320, 700)
-  for example in examples(6, 1) {
+  for example in examples(6, 1) + edge_examples(1) {
     set_drill(tab, [], example)
     if example.question.kind == :order { tab.click("Neither") } else { tab.click(css("#line")) }
     expect_on_sheet(tab)

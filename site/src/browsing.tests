@@ -3,6 +3,7 @@ import json
 import test_tabs { BrowserTab, css, open_tab, wait }
 import ./beliefs { Belief }
 import ./coach { Attempt }
+import ./edges { Edge }
 import ./helpers
 import ./questions { Example, Kind }
 
@@ -44,9 +45,9 @@ pub fn next(tab: BrowserTab) {
 pub fn verdict(tab: BrowserTab) -> List<Text> { tab.texts(css("#verdict > *")) }
 
 // Opens a saved drill whose first question is this one.
-pub fn open_at(kind: Kind, sum: Str, target: Belief) -> BrowserTab {
+pub fn open_at(kind: Kind, sum: Str, target: Belief, edge: Edge? = none) -> BrowserTab {
   tab = open_page()
-  set_drill(tab, [], helpers.example(kind, sum, target))
+  set_drill(tab, [], helpers.example(kind, sum, target, edge: edge))
   tab
 }
 

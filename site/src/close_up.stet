@@ -35,7 +35,11 @@ view Neighbors(exact: Number) {
     match exact {
       :finite(_) if exact.is_value() => <Neighbor number={exact} x={middle} is_kept={true}/>
       :finite(parts) if parts < next_power => <Between exact={parts}/>
-      else => <Neighbor number={Number.infinity} x={middle} is_kept={true}/>
+      :finite(parts) => {
+        <Neighbor number={Number.infinity} x={right} is_kept={true}/>
+        <Rounded exact={parts} x={middle} goal={right}/>
+      }
+      :infinity => <Neighbor number={Number.infinity} x={middle} is_kept={true}/>
     }
   </svg>
 }
@@ -46,13 +50,16 @@ view Between(exact: Int) {
   end = if upper is :finite(parts) { parts } else { next_power }
   x = left + (right - left) * F64(exact - lower.parts()) / F64(end - lower.parts())
   goes_up = rounding.stored(exact) == upper
-  goal = if goes_up { right } else { left }
 
   <line class="halfway" x1={middle} x2={middle} y1={axis - 9.0} y2={axis + 12.0}/>
   <text class="note" x={middle} y={axis + 25.0}>"halfway"</text>
-  <path class="arrow" d="M {x} {axis} Q {(x + goal) / 2.0} {axis - 36.0} {goal} {axis}"/>
   <Neighbor number={lower.number()} x={left} is_kept={not goes_up}/>
   <Neighbor number={upper} x={right} is_kept={goes_up}/>
+  <Rounded exact={exact} x={x} goal={if goes_up { right } else { left }}/>
+}
+
+view Rounded(exact: Int, x: F64, goal: F64) {
+  <path class="arrow" d="M {x} {axis} Q {(x + goal) / 2.0} {axis - 36.0} {goal} {axis}"/>
   <path class="exact" d="M {x} {axis - 5.5} l 5.5 5.5 l -5.5 5.5 l -5.5 -5.5 Z"/>
   <text x={x} y="16">{numerals.decimal_of_parts(exact)}</text>
 }

@@ -1,6 +1,6 @@
 .explanation { display: flex; flex-wrap: wrap; gap: 0.75rem }
 
-.lesson {
+.lesson, .edge-lesson {
   display: grid;
   flex: 1.3 1 17rem;
   align-content: start;
@@ -10,7 +10,7 @@
   background: var(--band);
 }
 
-.lesson.across { flex-basis: 100% }
-.lesson h3 { font-size: 1.05rem }
+.lesson.across, .edge-lesson { flex-basis: 100% }
+:is(.lesson, .edge-lesson) h3 { font-size: 1.05rem }
 .lesson.followed .mistake { color: var(--bad) }
 code { color: var(--ink); white-space: nowrap }

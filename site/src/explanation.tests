@@ -1,5 +1,7 @@
 import test_tabs { css }
+import ./beliefs { Belief }
 import ./browsing { answer, next, open_at, verdict }
+import ./edges { Edge }
 import ./helpers { sum }
 import ./rounding
 
@@ -92,4 +94,43 @@ test "nothing is said of ties going down unless the answer went down at one" {
   expect verdict(tab)[0] == headline
   expect tab.texts(css(".lesson h3")) == ["Chopping"]
     and not tab.has_text(css(".lesson"), "downward")
+}
+
+test "each edge is explained, with a case in doubles and what a library does about it" {
+  (edge, text, target, words, doubles) = each(
+    (Edge.overflow, "16 × 8", Belief.chopping, ["becomes ∞", "hypot"], "1e308 * 10 === Infinity"),
+    (
+      Edge.underflow,
+      "0.25 × 0.25",
+      Belief.ties_up,
+      ["stored as 0", "logarithms"],
+      "1e-200 * 1e-200 === 0",
+    ),
+    (
+      Edge.cancellation,
+      "(2 + 0.125) − 2",
+      Belief.round_at_end,
+      ["nearly equal", "expm1"],
+      "(1 + 1e-16) - 1 === 0",
+    ),
+  )
+
+  tab = open_at(:result, text, target, edge: edge)
+  tab.press_in(css("#line"), "right")
+  tab.click("Check")
+  expect tab.texts(css(".edge-lesson :is(h3, code)")) == [edge.title, doubles]
+  expect words.all(it => tab.has_text(css(".edge-lesson"), it)) and tab.count(css(".fused")) == 0
+}
+
+test "a product that's rounded late is put down to that, and the fused multiply-add is named" {
+  (pick, headline) =
+    each(("0.125", "That's what rounding only at the end would give."), ("0", "Right."))
+  tab = open_at(:result, "(1.5 × 1.75) − 2.5", :ties_up, edge: Edge.cancellation)
+  tab.press_in(css("#line"), "right")
+  if pick != "0" { tab.press("right") }
+  tab.click("Check")
+  expect verdict(tab) == [headline, "The format stores 0."]
+  expect tab.texts(css(".reason"))[0]
+    == "2.625 is exactly halfway. The tie goes to 2.5, whose last bit is 0."
+  expect tab.has_text(css(".fused"), "rounding only at the end is what a fused multiply-add does")
 }

@@ -5,7 +5,7 @@ import ./beliefs { Method }
 import ./browsing { enter_sum, open_page, set_drill }
 import ./coach { Attempt }
 import ./format
-import ./helpers { examples, numbers_in, sum }
+import ./helpers { edge_examples, examples, numbers_in, sum }
 import ./numbers { Number }
 import ./questions { Answer, Example }
 import ./sums { Sum, Working }
@@ -78,7 +78,7 @@ test "each form of question shows the numbers that it was marked by, in full" {
 
   // In the search's examples, even spacing happens to work order B rightly. In this one it doesn't.
   uneven = helpers.example(:order, "(18 − 5.5) − 3", :even_spacing)
-  for example in examples(4, 1) + examples(6, 1) + [uneven] {
+  for example in examples(4, 1) + examples(6, 1) + [uneven] + edge_examples(1) {
     set_drill(tab, [], example)
     give(tab, example.answer_by(:mistaken(example.target)))
     expect tab.count(css(".verdict")) == 1 and tab.count(css(".verdict.right")) == 0
@@ -96,7 +96,7 @@ test "each form of question shows the numbers that it was marked by, in full" {
 
 test "the history has each answer as it was marked, and opens the one that's clicked" {
   set_time_limit(120s)
-  attempts = examples(6, 1).map(example => {
+  attempts = (examples(6, 1) + edge_examples(1)).map(example => {
     Attempt { example, answer: example.answer_by(:mistaken(example.target)) }
   })
 
@@ -105,8 +105,12 @@ test "the history has each answer as it was marked, and opens the one that's cli
   for index, attempt in attempts.reversed() {
     tab.click("History")
     (example, row) = (attempt.example, "tbody tr:nth-child({index + 1})")
-    expect tab.texts(css("{row} td"))[2..]
-      == [attempt.answer.text(), example.answer_by(:right).text(), example.target.title]
+    expect tab.texts(css("{row} td"))[2..] == [
+      example.edge?.title else "",
+      attempt.answer.text(),
+      example.answer_by(:right).text(),
+      example.target.title,
+    ]
 
     expect tab.count(css("{row} .danger")) == 1
     tab.click(css("{row} button"))

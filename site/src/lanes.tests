@@ -1,9 +1,10 @@
 import random
 import test_tabs { BrowserTab, css, wait }
-import ./browsing { answer, open_at, open_page, set_drill, x_of_label }
+import ./browsing { answer, open_at, open_page, set_drill, verdict, x_of_label }
 import ./coach { Attempt }
+import ./edges { Edge }
 import ./format { Tiny }
-import ./helpers { examples, number, numbers_in, point }
+import ./helpers { edge_examples, examples, number, numbers_in, point }
 import ./numbers { Number }
 
 with test_tabs
@@ -92,6 +93,33 @@ test "Check brings both orders back from the closest zoom, and the line can then
   expect shown(tab) == ("0", "1088")
 }
 
+test "the order that avoids ∞ or 0 is right, and both are in view after Check, on a phone too" {
+  (edge, text, a, b) = each(
+    (Edge.overflow, "(96 + 32) − 16", "∞", "112"),
+    (Edge.underflow, "(0.125 × 0.5) × 6", "0", "0.375"),
+  )
+
+  tab = open_at(:order, text, :round_at_end, edge: edge)
+  tab.resize(each(320, 1280), 700)
+  tab.click("Neither")
+  tab.click("Check")
+  wait(1s)
+  expect verdict(tab) == [
+    "That's what rounding only at the end would give.",
+    "Order B is closer. It gives {b}, and order A gives {a}.",
+  ]
+  expect tab.texts(css(".lane .flag")) == ["Order A: {a}", "Order B: {b}"]
+  expect_workings_in_view(tab)
+  expect tab.bounding_boxes(css(".lane")).all(box => box.y >= 0.0 and box.y + box.height <= 700.0)
+  expect tab.attribute(css(".true-total"), "x1") == tab.attribute(css(".lane.good .landing"), "cx")
+}
+
+test "a true total that would overflow is still drawn closer to 120 than to ∞" {
+  tab = open_at(:order, "(120 + 11) − 4.5", :round_at_end, edge: Edge.overflow)
+  x = tab.bounding_box(css(".true-total")).x - tab.bounding_box(css("#line")).x
+  expect 0.0 < x - x_of_label(tab, "120") < x_of_label(tab, "∞") - x
+}
+
 // Without a `pause`, the line is still flying when the next move comes, or Check.
 type Move = zoom_in | show_all | arrow_right | drag | wheel | overview | pause
 
@@ -124,7 +152,7 @@ test "however the line was moved, Check brings back the opening view, with both 
   tab = open_page()
   tab.resize(width, 700)
   var rng = random.new(width)
-  for example in examples(2, width) + examples(6, width) {
+  for example in examples(2, width) + examples(6, width) + edge_examples(width) {
     set_drill(tab, [], example)
     opening = shown(tab)
     for _ in 0..=rng.below(4) { make(tab, Move.all[rng.below(Move.all.size)], rng.float()) }

@@ -48,7 +48,7 @@ pub fn reason(result: Number) -> Text {
   :finite(exact) = result else return "∞ stays ∞. No later step can bring it back."
   number = result.text()
   if exact > rounding.overflow {
-    return "{number} is past 124, halfway to 128, so it overflows to ∞."
+    return "{number} is past 124, where overflow starts, so it's stored as ∞."
   }
 
   if exact == rounding.overflow {
@@ -56,7 +56,7 @@ pub fn reason(result: Number) -> Text {
   }
 
   if exact > numbers.largest {
-    return "{number} is past 120 but short of 124, halfway to 128, so it rounds down."
+    return "{number} is past 120 but short of 124, where overflow starts, so it rounds down."
   }
 
   (lower, upper) = (rounding.down(exact).eighths(), rounding.up(exact).eighths())

@@ -47,10 +47,10 @@ test "the reason for rounding any point gives its numbers in full, and the way t
 
 test "past 120, the reason says which side of 124 the result is" {
   expect reason(number("123.75"))
-    == "123.75 is past 120 but short of 124, halfway to 128, so it rounds down."
+    == "123.75 is past 120 but short of 124, where overflow starts, so it rounds down."
   expect reason(number("124"))
     == "124 is exactly halfway to 128. The tie goes up, so it overflows to ∞."
-  expect reason(number("124.5")) == "124.5 is past 124, halfway to 128, so it overflows to ∞."
+  expect reason(number("124.5")) == "124.5 is past 124, where overflow starts, so it's stored as ∞."
   expect reason(number("∞")) == "∞ stays ∞. No later step can bring it back."
 }
 
