@@ -1,4 +1,5 @@
-// What there is to learn about each belief and edge, in this format and in a real library's doubles.
+// What there is to learn about each belief and edge, in this format and in a real library's
+// doubles.
 import ./beliefs { Belief }
 import ./edges { Edge }
 

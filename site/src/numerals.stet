@@ -24,9 +24,18 @@ pub fn decimal_of_parts(parts: Int) -> Text {
 // Only trailing zeros are left off.
 fn decimal_places(parts: Int) -> Text {
   require 0 < parts < one
+  claim result.size <= 9
+  claim digits_value(result) is some(read)
+    and 10.power(9 - result.size) * read == parts * billionths_per_part
 
   var digits = parts * billionths_per_part, places = most_places
-  while digits % 10 == 0 { (digits, places) = (digits / 10, places - 1) }
+  while digits % 10 == 0 {
+    invariant 1 <= places <= 9 and 0 < digits < 10.power(places)
+    invariant 10.power(9 - places) * digits == parts * billionths_per_part
+
+    (digits, places) = (digits / 10, places - 1)
+  }
+
   digits.zero_pad(places)
 }
 

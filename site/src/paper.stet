@@ -46,6 +46,8 @@ pub spec fn largest_number(sum: Sum) -> Eighths {
 
 // What a method carries on with after a step, or none if that step went below zero.
 pub spec fn carried(sum: Sum, method: Method, exact: Int) -> Number? {
+  require exact <= 120 * 120 * last_value
+
   if exact < 0 { return none }
   if method == :mistaken(:round_at_end) { return Number.finite(exact) }
   if method == :mistaken(:even_spacing) {
@@ -64,6 +66,10 @@ pub spec fn carried(sum: Sum, method: Method, exact: Int) -> Number? {
 
 // Where a method ends up, or none if any step went below zero or was ∞ × 0.
 pub spec fn outcome(sum: Sum, method: Method) -> Number? {
+  opaque
+
+  claim if result is some(:finite(parts)) { 0 <= parts <= last_value and parts % 64 == 0 }
+
   middle = carried(sum, method, opening(sum)) else return none
   if method == :mistaken(:round_at_end) { return carried(sum, :right, true_total(sum)) }
   second = sum.second else return middle
@@ -95,6 +101,8 @@ pub spec fn is_working(working: Working, sum: Sum, method: Method) -> Bool {
 // What someone who follows the method would answer, or none if their working is refused. Nobody can
 // choose between orders that mix × with + or −.
 pub spec fn answer(question: Question, method: Method) -> Answer? {
+  opaque
+
   written = outcome(question.sum, method) else return none
   if question.kind == :result {
     return if written is :finite(a) { Answer.number(a / 64) } else { Answer.infinity }
@@ -112,7 +120,7 @@ pub spec fn answer(question: Question, method: Method) -> Answer? {
   }
 }
 
-spec fn runs_past_120(sum: Sum, method: Method) -> Bool {
+pub spec fn runs_past_120(sum: Sum, method: Method) -> Bool {
   if outcome(sum, method) is none { return false }
   if opening(sum) > last_value { return true }
   carried(sum, method, opening(sum)) is some(:finite(middle))
@@ -139,6 +147,8 @@ spec fn is_tie(exact: Int) -> Bool { is_midway(exact) or exact == overflow }
 
 // Whether either step of the right working lands halfway between two values, or on 124.
 pub spec fn has_tie(sum: Sum) -> Bool {
+  opaque
+
   if is_tie(opening(sum)) { return true }
   carried(sum, :right, opening(sum)) is some(:finite(middle))
     and sum.second is some(second)
@@ -207,6 +217,8 @@ spec fn just_one_order_ends_at(question: Question, ending: Number) -> Bool {
 
 // Whether it's one of the edge's three questions, or is plain if there's no edge.
 pub spec fn suits(question: Question, about: Edge?) -> Bool {
+  opaque
+
   edge = about else return is_plain(question)
   any stage in 0..3 { is_edge_question(question, edge, stage) }
 }

@@ -181,6 +181,12 @@ pub fn Example.is_tie_going_up(self) -> Bool {
 
   hop = @working(:right).first
   is_one_step = @question.kind == :result and @question.sum.second is none
+  prove hop.exact is :finite(exact)
+    and exact == paper.opening(@question.sum)
+    and exact >= 0
+    and if is_one_step { hop.kept == rounding.stored(exact) }
+
+  proof rounding.ties_go_up_to_even(hop.exact.nearest_point())
   is_one_step
     and rounding.position(hop.exact.nearest_point()) == :halfway
     and hop.kept.is_above(hop.exact)

@@ -98,6 +98,12 @@ pub fn evenly_spaced(exact: Int, landmark: Eighths) -> Int {
   if goes_up { (count + 1) * gap } else { count * gap }
 }
 
+pub proof fn ties_go_up_to_even(exact: OnLine) {
+  claim if position(exact) == :halfway {
+    exact < largest and (nearest(exact).parts() > exact) == (up(exact).code % 2 == 0)
+  }
+}
+
 // Breaking ties upward from a point that's no lower never ends lower than rounding rightly.
 pub proof fn half_up_stays_ahead(low: OnLine, high: OnLine) {
   require low <= high
@@ -105,7 +111,11 @@ pub proof fn half_up_stays_ahead(low: OnLine, high: OnLine) {
 }
 
 // With the gap that's really there, assuming even spacing is just rounding rightly.
-pub proof fn own_gap_rounds_rightly(exact: OnLine, landmark: Eighths) {
-  require Number.finite(exact).gap() == format.gap_at(landmark)
-  claim evenly_spaced(exact, landmark) == nearest(exact).parts()
+pub proof fn own_gap_rounds_rightly(number: Number, landmark: Eighths) {
+  claim if number is :finite(exact)
+      and 0 <= exact <= 120 * largest
+      and number.gap() == format.gap_at(landmark) {
+    spec spaced = evenly_spaced(exact, landmark)
+    if stored(exact) is :finite(kept) { spaced == kept } else { spaced > largest }
+  }
 }

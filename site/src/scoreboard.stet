@@ -37,7 +37,9 @@ pub view EdgeBoard(edges: [Progress]) {
         <h3>{progress.edge.title}</h3>
         <div class="evidence">
           <span class="marks" aria-hidden="true">
-            for _ in 0..progress.streak { <span class="mark passed"><Icon name={icons.check}/></span> }
+            for _ in 0..progress.streak {
+              <span class="mark passed"><Icon name={icons.check}/></span>
+            }
             for _ in progress.streak..stage_count { <span class="mark"></span> }
           </span>
           <span class="so-far">{so_far(progress)}</span>

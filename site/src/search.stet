@@ -30,7 +30,7 @@ pub data Request { belief: Belief, form: Form, least_digits: Int }
 // Returns one of the smallest examples that fit the request, and whose sum isn't one to avoid, in
 // either order. The seed chooses between examples of the same size.
 pub fn find(request: Request, avoid: [Sum], seed: Int) -> Example? {
-  claim if result is some(example) { example.target == request.belief }
+  claim if result is some(example) { example.target == request.belief and example.edge is none }
   claim if result is some(example) {
     example.question.kind == request.form.kind
       and not avoid.has(example.question.sum)
@@ -148,8 +148,13 @@ fn is_fair(example: Example, tests_a_tie: Bool) -> Bool {
 
   // Going down at a tie may only mean that someone mistook which neighbor is even. So an example of
   // chopping only has a tie when that's what it's meant to test.
-  has_tie = working.hops().any(hop => rounding.is_tie(hop.exact))
-  tests_a_tie or not (example.target == :chopping and has_tie)
+  tests_a_tie or not (example.target == :chopping and has_tie(example))
+}
+
+fn has_tie(example: Example) -> Bool {
+  claim result == paper.has_tie(example.question.sum)
+
+  example.working(:right).hops().any(hop => rounding.is_tie(hop.exact))
 }
 
 fn digit_count(tiny: Tiny) -> Int {

@@ -135,6 +135,8 @@ pub fn Sum.is_plain(self) -> Bool {
 }
 
 fn Sum.runs_past_the_end(self, method: Method) -> Bool {
+  claim result == paper.runs_past_120(self, method)
+
   working = @work(method) else return false
   working.first.exact.is_past_the_end() or (working.second?.exact.is_past_the_end() else false)
 }
@@ -260,12 +262,9 @@ pub proof fn even_spacing_only_errs_across_gaps(sum: Sum) {
   }
 
   if sum.work(:right) is some(right) {
-    if right.first.exact.gap() == assumed {
-      rounding.own_gap_rounds_rightly(right.first.exact.nearest_point(), sum.largest_term())
-    }
-
-    if right.second is some(hop) and hop.exact.gap() == assumed {
-      rounding.own_gap_rounds_rightly(hop.exact.nearest_point(), sum.largest_term())
+    rounding.own_gap_rounds_rightly(right.first.exact, sum.largest_term())
+    if right.second is some(hop) {
+      rounding.own_gap_rounds_rightly(hop.exact, sum.largest_term())
     }
   }
 }
