@@ -118,4 +118,13 @@ pub proof fn own_gap_rounds_rightly(number: Number, landmark: Eighths) {
     spec spaced = evenly_spaced(exact, landmark)
     if stored(exact) is :finite(kept) { spaced == kept } else { spaced > largest }
   }
+
+  if number.gap() == format.gap_at(landmark) {
+    own_gap_on_the_line(number.nearest_point(), landmark)
+  }
+}
+
+proof fn own_gap_on_the_line(exact: OnLine, landmark: Eighths) {
+  require format.gap_at(exact / parts_per_eighth) == format.gap_at(landmark)
+  claim evenly_spaced(exact, landmark) == nearest(exact).parts()
 }

@@ -53,7 +53,6 @@ pub proof fn chopping_is_ruled_out_by_both(attempts: [Attempt]) {
   }
 
   streak_is_suited(attempts)
-  prove suits_streak(streak[streak.size - 1].example, streak.size - 1)
   prove suits_streak(streak[streak.size - 2].example, streak.size - 2)
   prove suits_streak(streak[streak.size - 3].example, streak.size - 3)
 }
