@@ -5,6 +5,10 @@ import ./numbers { one, parts_per_eighth }
 // A part is 0.001953125, so nine places are always enough.
 const most_places = 9
 const billionths_per_part = 1_953_125
+const billion = 1_000_000_000
+
+// A line never breaks at this, so it keeps a whole part with its fraction.
+const no_break_space = "\u{a0}"
 
 pub fn decimal(eighths: Int) -> Text {
   claim billionths(result) == some(125_000_000 * eighths)
@@ -18,20 +22,48 @@ pub fn decimal_of_parts(parts: Int) -> Text {
 
   sign = if parts < 0 { "−" } else { "" }
   (whole, rest) = (parts.abs() / one, parts.abs() % one)
-  if rest == 0 { "{sign}{whole}" } else { "{sign}{whole}.{decimal_places(rest)}" }
+  if rest == 0 { return "{sign}{whole}" }
+  "{sign}{whole}.{decimal_places(rest * billionths_per_part)}"
+}
+
+// A quotient, as a decimal if that ends within nine places, and otherwise as in "5 15/17".
+pub fn quotient(dividend: Int, divisor: Int) -> Text {
+  require dividend >= 0, divisor > 0
+  claim reads_as_quotient(result, dividend, divisor)
+
+  (whole, rest) = (dividend / divisor, dividend % divisor)
+  if rest == 0 { return "{whole}" }
+  if rest * billion % divisor == 0 { return "{whole}.{decimal_places(rest * billion / divisor)}" }
+  (numerator, denominator) = lowest_terms(rest, divisor)
+  mixed_number(whole, numerator, denominator)
+}
+
+fn mixed_number(whole: Int, numerator: Int, denominator: Int) -> Text {
+  require whole >= 0, 0 < numerator < denominator
+  claim read_mixed_number(result) == some((whole, numerator, denominator))
+
+  fraction = "{numerator}/{denominator}"
+  if whole == 0 { fraction } else { "{whole}{no_break_space}{fraction}" }
+}
+
+fn lowest_terms(numerator: Int, denominator: Int) -> (Int, Int) {
+  require 0 < numerator < denominator
+  claim 0 < result.0 < result.1 and result.0 * denominator == numerator * result.1
+
+  common = numerator.gcd(denominator)
+  (numerator / common, denominator / common)
 }
 
 // Only trailing zeros are left off.
-fn decimal_places(parts: Int) -> Text {
-  require 0 < parts < one
+fn decimal_places(in_billionths: Int) -> Text {
+  require 0 < in_billionths < billion
   claim result.size <= 9
-  claim digits_value(result) is some(read)
-    and 10.power(9 - result.size) * read == parts * billionths_per_part
+  claim digits_value(result) is some(read) and 10.power(9 - result.size) * read == in_billionths
 
-  var digits = parts * billionths_per_part, places = most_places
+  var digits = in_billionths, places = most_places
   while digits % 10 == 0 {
     invariant 1 <= places <= 9 and 0 < digits < 10.power(places)
-    invariant 10.power(9 - places) * digits == parts * billionths_per_part
+    invariant 10.power(9 - places) * digits == in_billionths
 
     (digits, places) = (digits / 10, places - 1)
   }
@@ -42,6 +74,26 @@ fn decimal_places(parts: Int) -> Text {
 // Whether someone would read this text as exactly that many 512ths.
 pub spec fn reads_as(text: [u8], parts: Int) -> Bool {
   billionths(text) is some(read) and 512 * read == 1_000_000_000 * parts
+}
+
+// Whether someone would read this text as exactly that quotient. It may be a decimal, or a fraction
+// with or without a whole part.
+pub spec fn reads_as_quotient(text: [u8], dividend: Int, divisor: Int) -> Bool {
+  if read_mixed_number(text) is some((whole, numerator, denominator)) {
+    numerator < denominator
+      and (whole * denominator + numerator) * divisor == dividend * denominator
+  } else {
+    billionths(text) is some(read) and read * divisor == 1_000_000_000 * dividend
+  }
+}
+
+// The whole part, the numerator and the denominator. A no-break space is the bytes C2 A0.
+spec fn read_mixed_number(text: [u8]) -> (Int, Int, Int)? {
+  (before_slash, after_slash) = text.cut('/')
+  denominator = try digits_value(try after_slash)
+  (first, after_first) = before_slash.cut(0xC2)
+  rest = after_first else return (0, try digits_value(first), denominator)
+  (try digits_value(first), try digits_value(try rest.strip_prefix([0xA0])), denominator)
 }
 
 // The number that someone would read in this text, counted in billionths. It's none unless the text

@@ -31,6 +31,15 @@ expect decimal_of_parts(120 * 120 * 120 * one) == "1728000"
 expect numbers.Number.infinity.text() == "∞"
 expect bits(Tiny { code: 41 }) == "101 001"
 
+expect quotient(0, 7) == "0"
+expect quotient(100, 25) == "4"
+expect quotient(300, 125) == "2.4"
+expect quotient(1, 512) == "0.001953125"
+expect quotient(1, 1024) == "1/1024"
+expect quotient(100, 17) == "5\u{a0}15/17"
+expect quotient(200, 6) == "33\u{a0}1/3"
+expect quotient(800, 968) == "100/121"
+
 test "every value's six bits are written in full" {
   for tiny in Tiny.all() {
     text = bits(tiny)
