@@ -7,6 +7,7 @@ import ./beliefs { Belief, Method }
 import ./edges { Edge }
 import ./format { Eighths }
 import ./numbers { Number }
+import ./numerals
 import ./questions { Answer, Question }
 import ./rounding
 import ./sums { Hop, Step, Sum, Working }
@@ -75,6 +76,18 @@ pub spec fn outcome(sum: Sum, method: Method) -> Number? {
   second = sum.second else return middle
   if middle is :finite(from) { return carried(sum, method, after(from, second)) }
   if second.operator == :times and second.operand.eighths() == 0 { none } else { middle }
+}
+
+// Whether these words give the distance from the right result to the true total, as an exact
+// percentage of the true total without its sign.
+pub spec fn is_error(words: [u8], sum: Sum) -> Bool {
+  ending = outcome(sum, :right) else return false
+  :finite(stored) = ending else return words == "infinitely far off"
+  total = true_total(sum)
+  if stored == total { return words == "spot on" }
+  total != 0
+    and words.strip_suffix(if stored > total { "% too high" } else { "% too low" }) is some(percent)
+    and numerals.reads_as_quotient(percent, 100 * (total - stored).abs(), total.abs())
 }
 
 spec fn is_exact(hop: Hop) -> Bool {

@@ -208,6 +208,13 @@ pub proof fn infinity_stays(sum: Sum, method: Method) {
   }
 }
 
+// A true total of 0 is never missed, so an error is never a percentage of 0.
+pub proof fn zero_is_stored_as_zero(sum: Sum) {
+  claim if sum.true_total() == 0 and sum.work(:right) is some(working) {
+    working.result() == :finite(0)
+  }
+}
+
 // The rest say what each belief must never do to a whole sum, without using paper.stet. A method
 // that broke one would have people suspected of a belief for a mistake that it doesn't explain.
 

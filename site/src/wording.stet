@@ -43,6 +43,20 @@ pub fn outcome(example: Example) -> Text {
   }
 }
 
+// How far the right method's result is from the true total, or none if the sum is refused.
+pub fn error(sum: Sum) -> Text? {
+  claim (result is none) == (paper.outcome(sum, :right) is none)
+  claim if result is some(words) { paper.is_error(words, sum) }
+  claim never panics
+
+  :finite(stored) = (try sum.work(:right)).result() else return "infinitely far off"
+  total = sum.true_total()
+  if stored == total { return "spot on" }
+  proof sums.zero_is_stored_as_zero(sum)
+  percent = numerals.quotient(100 * (stored - total).abs(), total.abs())
+  if stored < total { "{percent}% too low" } else { "{percent}% too high" }
+}
+
 // Why an exact result is rounded as it is.
 pub fn reason(result: Number) -> Text {
   :finite(exact) = result else return "∞ stays ∞. No later step can bring it back."

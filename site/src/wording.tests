@@ -1,5 +1,7 @@
 import ./coach { Attempt }
+import ./format { Tiny }
 import ./helpers { example, examples, number, numbers_in }
+import ./sums { Operator, Step }
 
 fn fall_for(text: Str, belief: Belief) -> Attempt {
   asked = example(:result, text, belief)
@@ -80,4 +82,70 @@ test "what's said of any example's mistakes is where each belief ends up" (seed:
 test "two orders that miss by the same amount are each named with their own result" {
   expect outcome(example(:order, "(30 − 11) + 3", :ties_up))
     == "Neither is closer. Order A gives 24, and order B gives 20."
+}
+
+test "each error is the one that was worked out by hand" {
+  for (text, expected) in [
+    ("16 + 9", "4% too low"),
+    ("(22 + 1) + 2", "4% too high"),
+    ("(0.625 × 0.625) × 0.625", "2.4% too high"),
+    ("(80 − 1.875) × 0.625", "1.696% too low"),
+    ("(0.125 × 0.625) × 0.625", "156% too high"),
+    ("(0.125 × 0.125) × 0.125", "100% too low"),
+    ("(16 + 3) − 20", "100% too high"),
+    ("9 + 8", "5\u{a0}15/17% too low"),
+    ("11 × 11", "100/121% too low"),
+    ("16 − 1", "spot on"),
+    ("5 − 5", "spot on"),
+    ("(9 + 8) × 0", "spot on"),
+    ("(120 × 120) × 120", "infinitely far off"),
+  ] {
+    expect error(helpers.sum(text)) == expected
+  }
+
+  expect error(helpers.sum("1 − 2")) is none and error(helpers.sum("(16 × 8) × 0")) is none
+}
+
+// The ticket's rule, by long division. Digits that ever end have ended within 64 places.
+fn model_error(result: Number, total: Int) -> Text {
+  :finite(stored) = result else return "infinitely far off"
+  if stored == total { return "spot on" }
+  way = if stored > total { "high" } else { "low" }
+  (hundredfold, size) = (100 * (total - stored).abs(), total.abs())
+  (whole, over) = (hundredfold / size, hundredfold % size)
+  if over == 0 { return "{whole}% too {way}" }
+
+  var places = "", rest = over
+  for _ in 0..64 {
+    places.add("{10 * rest / size}")
+    rest = 10 * rest % size
+    if rest == 0 { return "{whole}.{places}% too {way}" }
+  }
+
+  var denominator = 2
+  while over * denominator % size != 0 { denominator += 1 }
+  lead = if whole > 0 { "{whole}\u{a0}" } else { "" }
+  "{lead}{over * denominator / size}/{denominator}% too {way}"
+}
+
+// A single step is there too, as one that's followed by + 0.
+test "every result that any true total can have is given the error that long division finds" {
+  set_time_limit(120s)
+  steps = Tiny.all().flat_map(operand => Operator.all.map(operator => Step { operator, operand }))
+  var tried = Set<(Number, Int)>()
+  for start in Tiny.all() {
+    for first in steps {
+      for second in steps {
+        written = Sum { start, first, second }
+        working = written.work(:right) else continue
+        (result, total) = (working.result(), written.true_total())
+        if tried.has((result, total)) { continue }
+        tried.add((result, total))
+        expect error(written) == model_error(result, total)
+      }
+    }
+  }
+
+  // A separate enumeration found this many, so the loops leave none out.
+  expect tried.count(((result, _)) => result != :infinity) == 8791
 }
