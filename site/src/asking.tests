@@ -16,7 +16,8 @@ test "nothing can be checked until a value is picked, and the pick can be change
   expect tab.texts(css(".reading")) == ["18 is 101 001"]
   tab.click("Previous value")
   tab.click("Check")
-  expect verdict(tab) == ["Right.", "The format stores 16."]
+  expect verdict(tab)
+    == ["Right.", "The format stores 16.", "The true total is 17, so 16 is 5 15/17% too low."]
   expect tab.texts(css(".progress span")) == ["Question 1", "1 of 1 right"]
 }
 
@@ -24,12 +25,20 @@ test "each of the four beliefs is named when an answer follows it" {
   set_time_limit(120s)
   tab = open_at(:result, "9 + 8", :ties_up)
   answer(tab, "18")
-  expect verdict(tab) == ["That's what breaking ties upward would give.", "The format stores 16."]
+  expect verdict(tab) == [
+    "That's what breaking ties upward would give.",
+    "The format stores 16.",
+    "The true total is 17, so 16 is 5 15/17% too low.",
+  ]
   expect tab.texts(css(".equation")) == ["9 + 8 → 16"]
 
   chopped = open_at(:result, "16 + 1.5", :chopping)
   answer(chopped, "16")
-  expect verdict(chopped) == ["That's what chopping would give.", "The format stores 18."]
+  expect verdict(chopped) == [
+    "That's what chopping would give.",
+    "The format stores 18.",
+    "The true total is 17.5, so 18 is 2 6/7% too high.",
+  ]
 
   late = open_at(:result, "(16 + 1) + 1", :round_at_end)
   answer(late, "18")
@@ -37,8 +46,11 @@ test "each of the four beliefs is named when an answer follows it" {
 
   spaced = open_at(:result, "16 − 1", :even_spacing)
   answer(spaced, "16")
-  expect verdict(spaced)
-    == ["That's what assuming even spacing would give.", "The format stores 15."]
+  expect verdict(spaced) == [
+    "That's what assuming even spacing would give.",
+    "The format stores 15.",
+    "The true total is 15, so 15 is spot on.",
+  ]
 }
 
 test "a wrong answer that no belief gives isn't put down to one" {
@@ -61,6 +73,7 @@ test "an order is chosen from three, and the line picks nothing meanwhile" {
   expect verdict(tab) == [
     "That's what rounding only at the end would give.",
     "Order B is closer. It gives 30, and order A gives 32.",
+    "Order A is 6 2/3% too high, and order B is spot on.",
   ]
   expect tab.texts(css(".orders .right span")) == ["Order B"] and tab.is_checked("Neither")
 }

@@ -185,7 +185,9 @@ test "∞ is the right answer to an overflow, also after a reload" {
   tab = open_overflow()
   answer(tab, "∞")
   for _ in 0..2 {
-    expect verdict(tab) == ["Right.", "The format stores ∞."] and edge_progress(tab)[0] == "1 of 3"
+    expect verdict(tab)
+      == ["Right.", "The format stores ∞.", "The true total is 112, so ∞ is infinitely far off."]
+    expect edge_progress(tab)[0] == "1 of 3"
     expect tab.texts(css(".progress span")) == ["Question 13", "13 of 13 right"]
     tab.reload()
   }

@@ -51,8 +51,10 @@ test "both orders are explained, with what the belief would make of them" {
   tied.click("Order A")
   tied.click("Check")
   expect tied.texts(css(".reason"))[1] == "18.5 is nearer to 18 than to 20, so it rounds down."
-  expect tied.texts(css("#verdict p"))
-    == ["Neither is closer. Order A gives 18, and order B gives 18."]
+  expect tied.texts(css("#verdict p")) == [
+    "Neither is closer. Order A gives 18, and order B gives 18.",
+    "Order A is 2 26/37% too low, and order B is 2 26/37% too low.",
+  ]
   expect tied.texts(css(".mistake"))
     == ["Sending every tie to the larger neighbor would give 18 for order A and 20 for order B."]
 }
@@ -71,7 +73,11 @@ test "the lesson is about the mistake that was made, and the picture points to w
 test "going down at a tie is put down to chopping, explained, and followed up with no tie" {
   tab = open_at(:result, "16 + 3", :chopping)
   answer(tab, "18")
-  expect verdict(tab) == ["That's what chopping would give.", "The format stores 20."]
+  expect verdict(tab) == [
+    "That's what chopping would give.",
+    "The format stores 20.",
+    "The true total is 19, so 20 is 5 5/19% too high.",
+  ]
   expect tab.texts(css(".lesson .tie"))
     == ["Always breaking ties downward gives 18 too. Here the even neighbor is the upper one, 20."]
   expect tab.texts(css(".finding"))[1] == "Suspected"
@@ -129,7 +135,8 @@ test "a product that's rounded late is put down to that, and the fused multiply-
   tab.press_in(css("#line"), "right")
   if pick != "0" { tab.press("right") }
   tab.click("Check")
-  expect verdict(tab) == [headline, "The format stores 0."]
+  expect verdict(tab)
+    == [headline, "The format stores 0.", "The true total is 0.125, so 0 is 100% too low."]
   expect tab.texts(css(".reason"))[0]
     == "2.625 is exactly halfway. The tie goes to 2.5, whose last bit is 0."
   expect tab.has_text(css(".fused"), "rounding only at the end is what a fused multiply-add does")

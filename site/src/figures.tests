@@ -9,11 +9,17 @@ import ./helpers { edge_examples, examples, numbers_in, sum }
 import ./numbers { Number }
 import ./questions { Answer, Example }
 import ./sums { Sum, Working }
+import ./wording
 
 with test_tabs
 
 fn shown(tab: BrowserTab, selector: Str) -> List<Number> {
   tab.texts(css(selector)).flat_map(text => numbers_in(text))
+}
+
+// The test browser reads a no-break space as a plain one.
+fn expect_words(tab: BrowserTab, selector: Str, words: Str) {
+  expect tab.texts(css(selector)) == [words.replace("\u{a0}", " ")]
 }
 
 fn terms(of: Sum) -> List<Number> {
@@ -57,7 +63,7 @@ fn expect_result_explained(tab: BrowserTab, example: Example) {
   (right, wrong) = (example.working(:right), example.working(:mistaken(example.target)))
   expect shown(tab, ".equation") == terms(example.question.sum) + [right.result()]
   expect shown(tab, ".instruction") == [wrong.result()]
-  expect shown(tab, "#verdict p") == [right.result()]
+  expect shown(tab, "#verdict p:not(.how-far)") == [right.result()]
   expect shown(tab, ".lane .flag") == [right.result(), wrong.result()]
   expect_close_ups(tab, [right])
 }
@@ -82,6 +88,7 @@ test "each form of question shows the numbers that it was marked by, in full" {
     set_drill(tab, [], example)
     give(tab, example.answer_by(:mistaken(example.target)))
     expect tab.count(css(".verdict")) == 1 and tab.count(css(".verdict.right")) == 0
+    expect_words(tab, ".how-far", wording.how_far_off(example))
     expect tab.texts(css(".lesson h3")) == [example.target.title]
     match example.question.kind {
       :result => expect_result_explained(tab, example)
@@ -91,6 +98,7 @@ test "each form of question shows the numbers that it was marked by, in full" {
     set_drill(tab, [], example)
     give(tab, example.answer_by(:right))
     expect tab.count(css(".verdict.right")) == 1
+    expect_words(tab, ".how-far", wording.how_far_off(example))
   }
 }
 

@@ -94,9 +94,9 @@ test "Check brings both orders back from the closest zoom, and the line can then
 }
 
 test "the order that avoids ∞ or 0 is right, and both are in view after Check, on a phone too" {
-  (edge, text, a, b) = each(
-    (Edge.overflow, "(96 + 32) − 16", "∞", "112"),
-    (Edge.underflow, "(0.125 × 0.5) × 6", "0", "0.375"),
+  (edge, text, a, b, error) = each(
+    (Edge.overflow, "(96 + 32) − 16", "∞", "112", "infinitely far off"),
+    (Edge.underflow, "(0.125 × 0.5) × 6", "0", "0.375", "100% too low"),
   )
 
   tab = open_at(:order, text, :round_at_end, edge: edge)
@@ -107,6 +107,7 @@ test "the order that avoids ∞ or 0 is right, and both are in view after Check,
   expect verdict(tab) == [
     "That's what rounding only at the end would give.",
     "Order B is closer. It gives {b}, and order A gives {a}.",
+    "Order A is {error}, and order B is spot on.",
   ]
   expect tab.texts(css(".lane .flag")) == ["Order A: {a}", "Order B: {b}"]
   expect_workings_in_view(tab)

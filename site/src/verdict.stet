@@ -11,6 +11,7 @@ pub view Verdict(example: Example, given: Answer, on.next) {
     <div id="verdict">
       <h3>{wording.headline(example, given)}</h3>
       <p>{wording.outcome(example)}</p>
+      <p class="how-far">{wording.how_far_off(example)}</p>
     </div>
 
     // This takes the place of Check, so a double click or a held Enter would skip the explanation.

@@ -43,6 +43,30 @@ pub fn outcome(example: Example) -> Text {
   }
 }
 
+// The error of what the format stores, in a sentence. It isn't told which answer was given.
+pub fn how_far_off(example: Example) -> Text {
+  spec asked = example.question.sum
+  spec stored = example.working(:right).result()
+  claim error(asked) is some(a) and if example.question.kind == :result {
+    result
+      == "The true total is {decimal_of_parts(asked.true_total())}, so {stored.text()} is {a}."
+  } else {
+    error(asked.reordered()) is some(b) and result == "Order A is {a}, and order B is {b}."
+  }
+
+  claim never panics
+
+  sum = example.question.sum
+  written = error(sum) else panic("an example is never refused")
+  if example.question.kind == :order {
+    reordered = error(sum.reordered()) else panic("neither order is refused")
+    return "Order A is {written}, and order B is {reordered}."
+  }
+
+  total = decimal_of_parts(sum.true_total())
+  "The true total is {total}, so {example.working(:right).result().text()} is {written}."
+}
+
 // How far the right method's result is from the true total, or none if the sum is refused.
 pub fn error(sum: Sum) -> Text? {
   claim (result is none) == (paper.outcome(sum, :right) is none)
