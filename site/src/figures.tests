@@ -142,6 +142,7 @@ test "the workbench shows the longest numbers in full" {
     workings = Method.all().filter_map(method => sum(text).work(method))
     expect shown(tab, ".result b") == workings.map(working => working.result())
     expect shown(tab, ".result.right small") == [:finite(sum(text).true_total())]
+    expect_words(tab, ".how-far", wording.error(sum(text)) else panic("it isn't refused"))
     expect shown(tab, ".lane .flag") == [workings[0].result(), workings[3].result()]
     expect_close_ups(tab, workings[..1])
   }

@@ -3,9 +3,13 @@ h2 { text-align: center; scroll-margin-top: 2rem }
 .steps { display: flex; flex-wrap: wrap; gap: 0.75rem }
 .results { display: grid; grid-template-columns: repeat(auto-fit, minmax(9.5rem, 1fr)); gap: 0.5rem }
 
+/* The cards share their rows, so the numbers line up however long a title or a caption is. */
 .result {
   display: grid;
-  align-content: space-between;
+  grid-row: span 3;
+  grid-template-rows: subgrid;
+  align-items: start;
+  row-gap: 0;
   justify-content: stretch;
   height: auto;
   padding: 0.55rem 0.75rem;
@@ -18,6 +22,7 @@ h2 { text-align: center; scroll-margin-top: 2rem }
 
 .result span { font-size: 0.9rem }
 .result b { font: 600 1.5rem / 1.4 var(--mono) }
+.captions { display: grid }
 .result small { color: var(--faint) }
 .result.right { border-color: transparent; background: color-mix(in srgb, var(--good) 10%, var(--sheet)) }
 .result.right b { color: var(--good) }

@@ -37,7 +37,10 @@ view Results(right: Working) {
     <div class="result right">
       <span>"The format stores"</span>
       <b>{right.result().text()}</b>
-      <small>"true total {decimal_of_parts(bench.sum.true_total())}"</small>
+      <div class="captions">
+        <small>"true total {decimal_of_parts(bench.sum.true_total())}"</small>
+        if wording.error(bench.sum) is some(error) { <span class="how-far">{error}</span> }
+      </div>
     </div>
     for belief in Belief.all {
       result = bench.sum.work(:mistaken(belief))?.result()

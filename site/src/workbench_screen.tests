@@ -161,3 +161,54 @@ test "the fused multiply-add is named just where a product is followed by + or �
       == (index < 2)
   }
 }
+
+fn stored_card(tab: BrowserTab) -> List<Text> {
+  tab.texts(css(".result.right :is(b, small, .how-far)"))
+}
+
+test "the stored result has its error, and the beliefs are still measured from that result" {
+  tab = open_workbench()
+  enter_sum(tab, "(22 + 1) + 2")
+  expect stored_card(tab) == ["26", "true total 25", "4% too high"]
+  expect tab.texts(css("button.result small"))
+    == ["gets away with it", "2 too low", "2 too low", "gets away with it"]
+  tab.click("Swap the steps")
+  expect stored_card(tab) == ["24", "true total 25", "4% too low"]
+}
+
+test "a true total of 0 or less has an error too, but a refused sum has none" {
+  tab = open_workbench()
+  enter_sum(tab, "5 − 5")
+  expect stored_card(tab) == ["0", "true total 0", "spot on"]
+  enter_sum(tab, "(16 + 3) − 20")
+  expect stored_card(tab) == ["0", "true total −1", "100% too high"]
+  for refused in ["1 − 2", "(16 × 8) × 0"] {
+    enter_sum(tab, refused)
+    expect tab.count(css(".off-the-line")) == 1 and tab.count(css(".how-far")) == 0
+  }
+}
+
+// No fraction that a sum's error can have is longer than the second one here.
+test "the longest errors are shown whole under the true total, on a phone too" {
+  tab = open_workbench()
+  tab.resize(each(320, 700, 1280), 700)
+  for (text, stored, total, error) in [
+    ("(0.625 × 0.625) × 0.625", "0.25", "true total 0.244140625", "2.4% too high"),
+    ("(48 − 1.875) × 1.125", "56", "true total 51.890625", "7 3053/3321% too high"),
+    ("(120 × 120) × 120", "∞", "true total 1728000", "infinitely far off"),
+  ] {
+    enter_sum(tab, text)
+    expect stored_card(tab) == [stored, total, error]
+    above = tab.bounding_box(css(".result.right small"))
+    expect tab.bounding_box(css(".how-far")).y >= above.y + above.height
+    expect not tab.overflows_horizontally(css(".result.right"))
+    expect not tab.overflows_horizontally(css("html"))
+  }
+}
+
+test "side by side, the five results stay level" {
+  tab = open_workbench()
+  tab.resize(each(900, 1280), 700)
+  boxes = tab.bounding_boxes(css(".result b"))
+  expect boxes.size == 5 and boxes.all(box => box.y.is_near(boxes[0].y, 0.5))
+}
