@@ -47,12 +47,13 @@ pub fn outcome(example: Example) -> Text {
 pub fn how_far_off(example: Example) -> Text {
   spec asked = example.question.sum
   spec stored = example.working(:right).result()
-  claim error(asked) is some(a) and if example.question.kind == :result {
-    result
-      == "The true total is {decimal_of_parts(asked.true_total())}, so {stored.text()} is {a}."
-  } else {
-    error(asked.reordered()) is some(b) and result == "Order A is {a}, and order B is {b}."
-  }
+  claim error(asked) is some(a)
+    and if example.question.kind == :result {
+      result
+        == "The true total is {decimal_of_parts(asked.true_total())}, so {stored.text()} is {a}."
+    } else {
+      error(asked.reordered()) is some(b) and result == "Order A is {a}, and order B is {b}."
+    }
 
   claim never panics
 
