@@ -42,3 +42,55 @@ with a separate model in exact fractions.
 - A double click on Check, a held Enter, the wheel with Ctrl and with Meta, and a sorted History.
 - Two tabs, Start over refused and accepted, a save cut short, and one of 2,200 answers. With storage full
   or blocked, new answers are lost at a reload, but the page has warned that it couldn't save them.
+
+## 2027-01-09, at 17ce2c0
+
+A second look, where the first didn't go. Two small bugs, both only with high-contrast colors. No wrong
+result, mark or explanation was found, and no answer was lost. The closing message's bug above is still open.
+
+### Bug: in high contrast, the workbench hides the chosen belief's name and result
+
+- **Input.** Turn on forced colors, as Windows' contrast themes do. I emulated `forced-colors: active` in
+  Chromium. Open the workbench, which starts with (1 + 16) + 1, and click Chopping.
+- **The right answer.** The card reads "Chopping", "16" and "gets away with it", as it did before the click.
+  The workbench is for comparing the right result with all four mistaken ones.
+- **What it did.** Only "gets away with it" can be seen. The name and the 16 are white on white, or black on
+  black in a dark theme. A result that differs from the right one stays visible, but its name doesn't, so
+  the workbench opens with a nameless card. The line below still names the belief and its result.
+
+### Bug: in high contrast, the legend has the same dot for even and odd
+
+- **Input.** With forced colors, light or dark, look under the line on any screen that has one.
+- **The right answer.** "even: last bit 0" has a filled dot, as the even values do on the line. It's the key
+  to which neighbor a tie goes to.
+- **What it did.** Both dots in the legend are hollow. So the legend's "even" looks like the line's odd values.
+
+### For the owner to decide
+
+- **Should a sum come straight back with its first two numbers exchanged?** I answered (2 + 0.125) − 2
+  wrongly at question 19, and in 5 tries of 15 the very next question was (0.125 + 2) − 2. Underflow did
+  the like, from five questions apart. The ticket for the edges lets the smaller number come first, so I
+  don't call it a bug. But README.md says that no sum repeats within twenty "in either order", which a
+  reader could take to cover this. It only covers swapping the two steps.
+- **Should cancellation always have the same three answers?** The first two are 0 by their definition, and
+  the third was 0.25 all 30 times in one drill. So someone who has seen them once can pass with 0, 0, 0.25,
+  without working anything out.
+
+### What was tried
+
+All of it was on the released page in Chromium, served from a subfolder, and against a separate model in
+exact fractions.
+
+- The explanations of 271 questions: each step, the neighbor that's kept, the binary digits and the
+  belief's result. They were answered by mouse at 1280 px, and by touch at 320, 390 (dark) and 844 px
+  (sideways). No number in a picture was cut off or overlapped another.
+- The steps and both workings' flags for 400 random workbench sums, at 320 px.
+- Three drills of 110 questions, each stuck on one edge's third question, and one of 200 right answers.
+  There was always a next question, within 0.1 s.
+- A whole drill by keyboard alone. A swipe and a pinch on the line, a turned phone, and drags that end
+  outside the line or its overview.
+- Double clicks and taps on Check, Next question, Start over and History's sums. Nothing was skipped or
+  erased. On a sideways phone, the second tap on Next question picked a value, which can still be changed.
+- History's second page, also while another tab starts over, and at eight widths.
+- Storage that refuses two answers and then recovers, which saved them all. Leaving the page, answering in
+  another tab, and coming Back.
