@@ -1,7 +1,9 @@
 import test_tabs { BrowserTab, css, wait }
 import ./browsing { answer, next, open_page, set_drill, verdict }
+import ./coach { Attempt }
 import ./edges { Edge }
-import ./helpers { example, right_answers }
+import ./helpers { edge_examples, example, right_answers }
+import ./questions { Example }
 
 with test_tabs
 
@@ -156,13 +158,17 @@ test "someone who's never wrong passes every edge by question 21, and Start over
     expect number <= 12 or tab.has_text(css(".second-round"), Edge.all[(number - 13) / 3].name)
     play(tab)
     expect verdict(tab)[0] == "Right."
+    expect number != 12
+      or tab.texts(css(".finished")) == [
+        "All four are ruled out. You never fell for any of the four beliefs. Next comes a second round, on overflow, underflow and cancellation.",
+      ]
     expect findings(tab).all(it => it == "Ruled out") == (number >= 12)
     expect edge_progress(tab) == [12, 15, 18].map(before => words[(number - before).clamp(0, 3)])
     expect tab.count(css(".edge .mark.passed")) == max(number - 12, 0)
   }
 
   expect tab.texts(css(".finished")) == [
-    "All four are ruled out, and all three edges are passed. You never fell for any of them. Keep going for practice, if you like.",
+    "All four are ruled out, and all three edges are passed. You never fell for any of the four beliefs. Keep going for practice, if you like.",
   ]
   go_on(tab)
   expect tab.count(css(".finished")) == 1 and not tab.has_text(css(".prompt"), "×")
@@ -206,4 +212,64 @@ test "a mistake on an edge is named but raises no suspicion, and History has it 
   expect not tab.has_text(css("tbody tr:nth-child(2)"), "Overflow")
   tab.click("(64 + 64) − 16")
   expect tab.texts(css(".result b")) == ["∞", "∞", "104", "112", "∞"]
+}
+
+fn expect_closing(tab: BrowserTab, middle: Str) {
+  expect tab.texts(css(".finished")) == [
+    "All four are ruled out, and all three edges are passed. {middle} Keep going for practice, if you like.",
+  ]
+}
+
+// Gives this answer to question 19, and is right on the other 21.
+fn finish_after(given: Str) -> BrowserTab {
+  tab = open_page()
+  asked = example(:result, "(2 + 0.125) − 2", :round_at_end, edge: Edge.cancellation)
+  set_drill(tab, right_answers(18), asked)
+  while pick(tab) != given.to_float() { tab.press_in("Number line", "right") }
+  tab.click("Check")
+  for _ in 20..=22 {
+    next(tab)
+    play(tab)
+  }
+
+  tab
+}
+
+test "the closing message names a belief that was only followed on an edge, also after a reload" {
+  set_time_limit(120s)
+  tab = finish_after("0.125")
+  for _ in 0..2 {
+    expect tab.texts(css(".progress span")) == ["Question 22", "21 of 22 right"]
+    expect_closing(tab, "Along the way, you stopped rounding only at the end.")
+    expect tab.attribute(css(".belief:nth-child(3) .marks"), "aria-label") == "right, right, right"
+    tab.reload()
+  }
+}
+
+test "the closing message names no belief for a slip that fits none" {
+  set_time_limit(120s)
+  expect_closing(finish_after("1"), "You never fell for any of the four beliefs.")
+}
+
+fn giving(given: Str, asked: Example) -> Attempt {
+  Attempt { example: asked, answer: :number(helpers.point(given)) }
+}
+
+test "the closing message names each belief once, and in the scoreboard's order" {
+  set_time_limit(120s)
+  on_a_sum = giving("16", example(:result, "16 + 1.5", :chopping))
+  on_edges = [
+    giving("120", example(:result, "44 × 5", :chopping, edge: Edge.overflow)),
+    giving("0.625", example(:result, "0.75 × 0.75", :ties_up, edge: Edge.underflow)),
+    giving("0.25", example(:result, "(1.125 + 1) − 2", :round_at_end, edge: Edge.cancellation)),
+  ]
+
+  passes = edge_examples(1).map(it => Attempt { example: it, answer: it.answer_by(:right) })
+  var attempts = right_answers(12)
+  for index, mistake in on_edges { attempts += [mistake] + passes[3 * index..3 * index + 3] }
+  tab = open_page()
+  set_drill(tab, attempts, none)
+  expect_closing(tab, "Along the way, you stopped breaking ties upward and chopping.")
+  set_drill(tab, [on_a_sum] + right_answers(12) + [on_edges[0]] + passes, none)
+  expect_closing(tab, "Along the way, you stopped chopping.")
 }
