@@ -169,6 +169,18 @@ pub fn standings(attempts: [Attempt]) -> List<Standing> {
   Belief.all.map(belief => standing(belief, attempts))
 }
 
+// Each belief that an answer has followed, in either round.
+pub fn ever_followed(attempts: [Attempt]) -> List<Belief> {
+  claim every belief: Belief {
+    result.has(belief) == attempts.any(it => it.diagnosis() == :follows(belief))
+  }
+
+  // They come once each, in the scoreboard's order.
+  claim every index in 1..result.size { Int(result[index - 1]) < Int(result[index]) }
+
+  Belief.all.filter(belief => standing(belief, attempts).marks.has(:matched))
+}
+
 // The drill stays with the freshest suspect. With no suspect, it takes the open beliefs in turn,
 // and once they're all ruled out it goes round all four for practice.
 pub fn focus(all: [Standing]) -> Standing {

@@ -33,7 +33,7 @@ pub view DrillScreen() {
       } else if session.standings.all(it => it.is_cleared()) {
         <p class="note finished" role="status">
           <Icon name={icons.party_popper}/>
-          {wording.summary(session.standings, session.edges)}
+          {wording.summary(session.current.attempts, session.edges)}
         </p>
       } else if session.current.is_follow_up() {
         <p class="note follow-up">

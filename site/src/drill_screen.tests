@@ -1,5 +1,6 @@
 import test_tabs { BrowserTab, css, wait }
 import ./browsing { answer, next, open_page, set_drill, verdict }
+import ./beliefs { Belief }
 import ./coach { Attempt }
 import ./edges { Edge }
 import ./helpers { edge_examples, example, right_answers }
@@ -272,4 +273,39 @@ test "the closing message names each belief once, and in the scoreboard's order"
   expect_closing(tab, "Along the way, you stopped breaking ties upward and chopping.")
   set_drill(tab, [on_a_sum] + right_answers(12) + [on_edges[0]] + passes, none)
   expect_closing(tab, "Along the way, you stopped chopping.")
+}
+
+// Each belief is followed on a plain sum, on an edge or not at all, in all 81 ways.
+test "the closing message names just the beliefs that History does, whichever round they were in" {
+  set_time_limit(120s)
+  mistakes = [
+    ("9 + 8", "0.75 × 0.75", Edge.underflow, Belief.ties_up),
+    ("16 + 1.5", "44 × 5", Edge.overflow, Belief.chopping),
+    ("(16 + 1) + 1", "(2 + 0.125) − 2", Edge.cancellation, Belief.round_at_end),
+    ("16 − 1", "11 × 11", Edge.overflow, Belief.even_spacing),
+  ]
+
+  finish = right_answers(21)
+  tab = open_page()
+  for way in 0..81 {
+    var attempts = List<Attempt>()
+    for index, (plain, on_edge, edge, belief) in reverse mistakes {
+      asked = match way / 3.pow(index) % 3 {
+        0 => continue
+        1 => example(:result, plain, belief)
+        else => example(:result, on_edge, belief, edge: edge)
+      }
+
+      attempts.push(Attempt { example: asked, answer: asked.answer_by(:mistaken(belief)) })
+    }
+
+    set_drill(tab, attempts + finish, none)
+    tab.click("History")
+    blamed = tab.texts(css("tbody .danger"))
+    expect blamed.size == attempts.size
+    tab.click("Drill")
+    closing = tab.texts(css(".finished"))[0]
+    expect Belief.all.all(it => closing.contains(it.title.lower_ascii()) == blamed.has(it.title))
+    expect closing.contains("You never fell") == blamed.is_empty()
+  }
 }

@@ -1,6 +1,6 @@
 // What the page says about an answer.
 import ./beliefs { Belief }
-import ./coach { Standing }
+import ./coach { Attempt }
 import ./format
 import ./numbers { Number }
 import ./numerals { decimal, decimal_of_parts }
@@ -148,11 +148,10 @@ pub fn follow_up(belief: Belief) -> Text {
 }
 
 // How things stand, once every belief has been ruled out.
-pub fn summary(standings: [Standing], edges: [Progress]) -> Text {
-  unlearned =
-    standings.filter(it => it.marks.has(:matched)).map(it => it.belief.title.lower_ascii())
+pub fn summary(attempts: [Attempt], edges: [Progress]) -> Text {
+  unlearned = coach.ever_followed(attempts).map(it => it.title.lower_ascii())
   history = match unlearned {
-    [] => "You never fell for any of them."
+    [] => "You never fell for any of the four beliefs."
     [only] => "Along the way, you stopped {only}."
     else => {
       last = unlearned.size - 1

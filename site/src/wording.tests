@@ -22,11 +22,11 @@ test "a mistaken result is measured from the right one" {
 }
 
 test "the summary names just the beliefs that were fallen for" {
-  expect summary(coach.standings([]), []).contains("You never fell for any of the four beliefs.")
+  expect summary([], []).contains("You never fell for any of the four beliefs.")
   falls = [
     fall_for("16 − 1", :even_spacing), fall_for("9 + 8", :ties_up), fall_for("16 + 1.5", :chopping),
   ]
-  expect summary(coach.standings(falls), [])
+  expect summary(falls, [])
     .contains("you stopped breaking ties upward, chopping and assuming even spacing.")
 }
 
