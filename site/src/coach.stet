@@ -178,7 +178,7 @@ pub fn ever_followed(attempts: [Attempt]) -> List<Belief> {
   // They come once each, in the scoreboard's order.
   claim every index in 1..result.size { Int(result[index - 1]) < Int(result[index]) }
 
-  Belief.all.filter(belief => standing(belief, attempts).marks.has(:matched))
+  Belief.all.filter(belief => attempts.any(it => it.diagnosis() == :follows(belief)))
 }
 
 // The drill stays with the freshest suspect. With no suspect, it takes the open beliefs in turn,

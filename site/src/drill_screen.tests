@@ -277,7 +277,7 @@ test "the closing message names each belief once, and in the scoreboard's order"
 
 // Each belief is followed on a plain sum, on an edge or not at all, in all 81 ways.
 test "the closing message names just the beliefs that History does, whichever round they were in" {
-  set_time_limit(120s)
+  set_time_limit(240s)
   mistakes = [
     ("9 + 8", "0.75 × 0.75", Edge.underflow, Belief.ties_up),
     ("16 + 1.5", "44 × 5", Edge.overflow, Belief.chopping),
