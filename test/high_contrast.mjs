@@ -10,7 +10,59 @@ const page = await openPage(process.env.SITE);
 after(() => page.close());
 
 const tie = example("result", "9 + 8", "ties_up");
-const show = (screen) => page.click("[role=tab]", screen);
+const order = example("order", "(36 − 3) − 18", "even_spacing");
+const overflow = example("result", "(64 + 64) − 16", "chopping", "overflow");
+const cancellation = example("result", "(1.5 × 1.75) − 2.5", "ties_up", "cancellation");
+
+// Three right answers rule out each belief.
+const firstRound = [
+  attempt(tie, 16),
+  attempt(example("result", "16 + 1.5", "chopping"), 18),
+  attempt(example("result", "(16 + 1) + 1", "round_at_end"), 16),
+  attempt(example("result", "16 − 1", "even_spacing"), 15),
+].flatMap((it) => [it, it, it]);
+
+// A tab is narrower under the pointer, which would move its letters while they're being measured.
+async function show(screen) {
+  await page.click("[role=tab]", screen);
+  await page.hover("h1");
+}
+
+// The kinds of thing that the page can show. `shows` is a selector for what each scene is there for.
+const scenes = [
+  { shows: "button:disabled" },
+  { shows: ".pin.picked", clicks: [["#line"], ["summary"]] },
+  { shows: ".verdict.right", saved: save([attempt(tie, 16)]) },
+  { shows: ".yours", saved: save([attempt(tie, 18), attempt(tie, 18), attempt(tie, 12)]) },
+  { shows: "input:checked", saved: save([], order), clicks: [["label", "Order B"]] },
+  { shows: "label.wrong", saved: save([attempt(order, "neither")]) },
+  { shows: ".follow-up", saved: save([attempt(tie, 18)], tie) },
+  { shows: ".finished", saved: save(firstRound) },
+  { shows: ".second-round", saved: save([...firstRound, attempt(overflow, 112)]) },
+  { shows: ".fused", saved: save([...firstRound, attempt(cancellation, 0.125)]) },
+  { shows: ".unreadable", saved: "damaged" },
+  { shows: "dialog[open]", saved: save(firstRound), clicks: [["button", "Start over"]] },
+  { shows: ".differs[aria-pressed=true]", screen: "Workbench" },
+  { shows: ".tools :disabled", screen: "Workbench", clicks: [["button", "Remove a step"]] },
+  { shows: ".stretch :hover", screen: "The format", clicks: [[".stretch button", "1.625"]] },
+  { shows: ".bit:hover", screen: "The format", clicks: [[".bit", "0"]] },
+  { shows: ".sheet .faint", screen: "History" },
+  {
+    shows: "td .danger",
+    saved: save([...firstRound, ...firstRound, attempt(overflow, 112), attempt(tie, 12)]),
+    screen: "History",
+  },
+];
+
+async function* eachScene() {
+  for (const { shows, saved = save([], tie), screen = "Drill", clicks = [] } of scenes) {
+    await page.load(saved);
+    await show(screen);
+    for (const target of clicks) await page.click(...target);
+    assert.notDeepEqual(await page.boxes(shows), [], `${shows} isn't shown`);
+    yield shows;
+  }
+}
 
 async function expectReadable(selector) {
   assert.deepEqual(await unreadable(page, selector), []);
@@ -69,5 +121,15 @@ for (const theme of ["light", "dark"]) describe(theme, { timeout: 300_000 }, () 
         cards.map((_, index) => index === chosen),
       );
     }
+  });
+
+  test("every letter and digit can be read, whatever the page is showing", async () => {
+    const faults = [];
+    for await (const scene of eachScene()) {
+      // The rest of the page is meant to be dim behind a dialog.
+      const texts = await unreadable(page, scene.startsWith("dialog") ? scene : "body");
+      faults.push(...texts.map((text) => `"${text}", with ${scene}`));
+    }
+    assert.deepEqual(faults, []);
   });
 });
