@@ -28,3 +28,6 @@ text { fill: var(--ink); font: 13px var(--mono); text-anchor: middle }
 
 .binary .mono { color: var(--ink) }
 mark { padding: 0 1px; border-left: 1.5px solid var(--bad); border-radius: 0; background: none; color: var(--bad) }
+
+/* Forced colors would make a mark black, for the yellow background that this one doesn't have. */
+mark { forced-color-adjust: none }
