@@ -29,6 +29,12 @@ h2 { text-align: center; scroll-margin-top: 2rem }
 .result.differs b { color: var(--bad) }
 .result[aria-pressed="true"] { border-color: var(--pick) }
 
+/* The look gives a pressed button the theme's highlighted text, which needs its background too. */
+@media (forced-colors: active) {
+  .result[aria-pressed="true"] { border-color: Highlight; background: Highlight }
+  .result[aria-pressed="true"] :is(b, small) { color: inherit }
+}
+
 .off-the-line { padding: 2rem 1rem; border-radius: var(--radius); background: var(--band); text-align: center }
 
 @media (max-width: 40rem) {
