@@ -60,3 +60,8 @@ html, body { background: var(--paper); color: var(--ink) }
   letter-spacing: 0.06em;
   text-transform: uppercase;
 }
+
+/* The theme has its own color for what's disabled, and fading that too leaves it hard to read. */
+@media (forced-colors: active) {
+  button:disabled { opacity: 1 }
+}
