@@ -68,6 +68,15 @@ async function expectReadable(selector) {
   assert.deepEqual(await unreadable(page, selector), []);
 }
 
+const contrast = (one, other) => Math.max(one / other, other / one);
+const middle = ({ x, y, width, height }) => ({ x: x + width / 2, y: y + height / 2 });
+
+// How bright the page is at each of these points.
+async function brightness(points) {
+  const dots = points.map(({ x, y }) => ({ x: x - 0.25, y: y - 0.25, width: 0.5, height: 0.5 }));
+  return (await shades(page, dots)).map((it) => it.darkest);
+}
+
 async function expectBinary(kept, rest) {
   assert.deepEqual(await page.texts(".binary .mono, .binary mark"), [kept + rest, rest]);
   await expectReadable(".binary");
@@ -113,11 +122,10 @@ for (const theme of ["light", "dark"]) describe(theme, { timeout: 300_000 }, () 
       await expectReadable(".results");
 
       // Only the chosen card is filled, so that it stands out from the first, which is no button.
-      const corners = (await page.boxes(".result"))
-        .map(({ x, y, width }) => ({ x: x + width - 12, y: y + 8, width: 2, height: 2 }));
-      const [plain, ...fills] = (await shades(page, corners)).map((it) => it.darkest);
+      const corners = (await page.boxes(".result")).map((it) => ({ x: it.right - 10, y: it.y + 10 }));
+      const [plain, ...fills] = await brightness(corners);
       assert.deepEqual(
-        fills.map((fill) => Math.max(fill / plain, plain / fill) >= readable),
+        fills.map((fill) => contrast(fill, plain) >= readable),
         cards.map((_, index) => index === chosen),
       );
     }
@@ -131,5 +139,18 @@ for (const theme of ["light", "dark"]) describe(theme, { timeout: 300_000 }, () 
       faults.push(...texts.map((text) => `"${text}", with ${scene}`));
     }
     assert.deepEqual(faults, []);
+  });
+
+  test("the legend's even dot is filled and its odd dot is hollow, on each screen", async () => {
+    for (const screen of ["Drill", "Workbench", "The format"]) {
+      await show(screen);
+      const [even, odd] = await page.boxes(".legend i");
+      const beside = { x: even.x - 4, y: even.y };
+      const [paper, ...insides] = await brightness([beside, middle(even), middle(odd)]);
+      assert.ok(contrast(insides[0], paper) >= readable, `${screen}: even isn't filled`);
+      assert.equal(insides[1], paper, `${screen}: odd isn't hollow`);
+      const [ring] = await shades(page, [odd]);
+      assert.ok(ring.lightest / ring.darkest >= readable, `${screen}: odd has no outline`);
+    }
   });
 });
