@@ -54,27 +54,46 @@ const scenes = [
   },
 ];
 
-async function* eachScene() {
-  for (const { shows, saved = save([], tie), screen = "Drill", clicks = [] } of scenes) {
-    await page.load(saved);
-    await show(screen);
-    for (const target of clicks) await page.click(...target);
-    assert.notDeepEqual(await page.boxes(shows), [], `${shows} isn't shown`);
-    yield shows;
-  }
-}
+const middle = ({ x, y, width, height }) => ({ x: x + width / 2, y: y + height / 2 });
+const firstDash = ({ x, y, width }) => ({ x: x + width / 2, y: y + 1.5 });
+
+// What each of the legend's keys stands for on the line, and where on each to compare them.
+const meanings = {
+  "even: last bit 0": [".dot.even", middle],
+  "odd: last bit 1": [".dot:not(.even)", middle],
+  "exact result, before rounding": [".lane .exact", middle],
+  "true total": [".true-total", firstDash],
+};
 
 async function expectReadable(selector) {
   assert.deepEqual(await unreadable(page, selector), []);
 }
 
 const contrast = (one, other) => Math.max(one / other, other / one);
-const middle = ({ x, y, width, height }) => ({ x: x + width / 2, y: y + height / 2 });
 
 // How bright the page is at each of these points.
 async function brightness(points) {
   const dots = points.map(({ x, y }) => ({ x: x - 0.25, y: y - 0.25, width: 0.5, height: 0.5 }));
   return (await shades(page, dots)).map((it) => it.darkest);
+}
+
+async function keysUnlikeTheLine() {
+  const [line] = await page.boxes("#line");
+  const boxes = await page.boxes(".legend i");
+  const keys = (await page.texts(".legend li:has(i)")).map(async (words, index) => {
+    const [selector, spot] = meanings[words];
+    const inSight = (await page.boxes(selector))
+      .filter((it) => it.height >= 8 && it.x > line.x && it.right < line.right);
+    return { words, points: [boxes[index], ...inSight].map(spot) };
+  });
+
+  const found = await Promise.all(keys);
+  const all = await brightness(found.flatMap((it) => it.points));
+  return found.filter(({ points }) => {
+    // A working may be drawn over a few of them.
+    const [key, ...drawn] = all.splice(0, points.length);
+    return drawn.filter((it) => contrast(it, key) < 1.5).length <= drawn.length / 2;
+  }).map((it) => it.words);
 }
 
 async function expectBinary(kept, rest) {
@@ -91,6 +110,7 @@ for (const theme of ["light", "dark"]) describe(theme, { timeout: 300_000 }, () 
   beforeEach(async () => {
     await page.setColors(theme);
     await page.load(save([], tie));
+    await page.hover("h1");
   });
 
   test("the explanation of 9 + 8 shows 10001, with the last 1 set apart", async () => {
@@ -131,16 +151,6 @@ for (const theme of ["light", "dark"]) describe(theme, { timeout: 300_000 }, () 
     }
   });
 
-  test("every letter and digit can be read, whatever the page is showing", async () => {
-    const faults = [];
-    for await (const scene of eachScene()) {
-      // The rest of the page is meant to be dim behind a dialog.
-      const texts = await unreadable(page, scene.startsWith("dialog") ? scene : "body");
-      faults.push(...texts.map((text) => `"${text}", with ${scene}`));
-    }
-    assert.deepEqual(faults, []);
-  });
-
   test("the legend's even dot is filled and its odd dot is hollow, on each screen", async () => {
     for (const screen of ["Drill", "Workbench", "The format"]) {
       await show(screen);
@@ -153,4 +163,17 @@ for (const theme of ["light", "dark"]) describe(theme, { timeout: 300_000 }, () 
       assert.ok(ring.lightest / ring.darkest >= readable, `${screen}: odd has no outline`);
     }
   });
+
+  for (const { shows, saved, screen, clicks = [] } of scenes) {
+    test(`with ${shows}, all of the text can be read, and the legend matches the line`, async () => {
+      if (saved) await page.load(saved);
+      if (screen) await show(screen);
+      for (const target of clicks) await page.click(...target);
+      assert.notDeepEqual(await page.boxes(shows), []);
+
+      // The rest of the page is meant to be dim behind a dialog.
+      await expectReadable(shows.startsWith("dialog") ? shows : "body");
+      assert.deepEqual(await keysUnlikeTheLine(), []);
+    });
+  }
 });
