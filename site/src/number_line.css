@@ -25,6 +25,9 @@
 .legend .exact { border-radius: 0; rotate: 45deg }
 .legend .total { width: 0; height: 14px; border: 0; border-left: 2px dashed var(--pick); border-radius: 0 }
 
+/* Forced colors leave the line's picture alone, so its keys have to keep their colors too. */
+.legend i { forced-color-adjust: none }
+
 @media (max-width: 40rem) {
   .legend .hint { display: none }
 }
