@@ -340,3 +340,38 @@ test "three right answers don't pass an edge unless they're to its three kinds o
   attempts = List.filled(3, Attempt { example, answer: example.answer_by(:right) })
   expect not second_round.progress(:overflow, attempts).is_passed()
 }
+
+// The sums that a question puts on the screen.
+fn shown(example: Example) -> List<Text> {
+  sum = example.question.sum
+  if example.question.kind == :order { [sum.text(), sum.reordered().text()] } else { [sum.text()] }
+}
+
+fn miss(edit drill: Drill, seed: Int) { play(edit drill, :mistaken(drill.example().target), seed) }
+
+test "a sum that was missed isn't among the next ten with its first two numbers exchanged" {
+  set_time_limit(120s)
+  seed = each(0, 100, 200)
+  var drill = after_right_answers(18)
+  drill.open = helpers.example(:result, "(2 + 0.125) − 2", :round_at_end, edge: Edge.cancellation)
+  for number in 20..=29 {
+    miss(edit drill, seed + number)
+    expect shown(drill.example()) != ["(0.125 + 2) − 2"]
+  }
+}
+
+test "neither sum of an order question comes back exchanged, alone or as either order" {
+  set_time_limit(120s)
+  seed = each(0, 100, 200)
+  var drill = after_right_answers(14)
+  drill.open = helpers.example(:order, "(9 × 4.5) × 3", :round_at_end, edge: Edge.overflow)
+  for turn in 0..10 {
+    if turn % 3 == 0 {
+      miss(edit drill, seed + turn)
+    } else {
+      play(edit drill, :right, seed + turn)
+    }
+
+    expect not shown(drill.example()).any(it => it is "(4.5 × 9) × 3" | "(3 × 9) × 4.5")
+  }
+}

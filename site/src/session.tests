@@ -132,3 +132,34 @@ test "a finished drill from before the edges opens at its question, and goes on 
   browsing.answer(tab, "∞")
   expect tab.texts(css(".so-far")) == ["1 of 3", "Not tried yet", "Not tried yet"]
 }
+
+// These were saved when a sum could come straight back exchanged. They pass overflow and underflow,
+// and then give 0.125 for (2 + 0.125) − 2.
+const second_round_attempts = [
+  `{"example":{"question":{"kind":"result","sum":{"start":{"code":41},"first":{"operator":"times","operand":{"code":30}}}},"target":"chopping","edge":"overflow"},"answer":"infinity"}`,
+  `{"example":{"question":{"kind":"result","sum":{"start":{"code":35},"first":{"operator":"times","operand":{"code":35}}}},"target":"even_spacing","edge":"overflow"},"answer":{"number":960}}`,
+  `{"example":{"question":{"kind":"order","sum":{"start":{"code":25},"first":{"operator":"times","operand":{"code":20}},"second":{"operator":"times","operand":{"code":33}}}},"target":"round_at_end","edge":"overflow"},"answer":{"choice":"reordered"}}`,
+  `{"example":{"question":{"kind":"result","sum":{"start":{"code":17},"first":{"operator":"times","operand":{"code":2}}}},"target":"ties_up","edge":"underflow"},"answer":{"number":4}}`,
+  `{"example":{"question":{"kind":"result","sum":{"start":{"code":4},"first":{"operator":"times","operand":{"code":1}}}},"target":"ties_up","edge":"underflow"},"answer":{"number":0}}`,
+  `{"example":{"question":{"kind":"order","sum":{"start":{"code":4},"first":{"operator":"times","operand":{"code":20}},"second":{"operator":"times","operand":{"code":1}}}},"target":"round_at_end","edge":"underflow"},"answer":{"choice":"as_written"}}`,
+  `{"example":{"question":{"kind":"result","sum":{"start":{"code":16},"first":{"operator":"plus","operand":{"code":1}},"second":{"operator":"minus","operand":{"code":16}}}},"target":"round_at_end","edge":"cancellation"},"answer":{"number":1}}`,
+]
+
+const exchanged_question = `{"question":{"kind":"result","sum":{"start":{"code":1},"first":{"operator":"plus","operand":{"code":16}},"second":{"operator":"minus","operand":{"code":16}}}},"target":"round_at_end","edge":"cancellation"}`
+
+test "a save whose waiting question is the last one exchanged still opens at that question" {
+  tab = open_page()
+  attempts = "{first_round.join(",")},{second_round_attempts.join(",")}"
+  tab.store(:local, "drill", "\{\"attempts\":[{attempts}],\"open\":{exchanged_question}}")
+  tab.reload()
+  wait(1s)
+  expect tab.count(css(".unreadable")) == 0
+  expect tab.texts(css(".progress span, .equation"))
+    == ["Question 20", "18 of 19 right", "(0.125 + 2) − 2 → ?"]
+  expect tab.texts(css(".finding")) == ["Ruled out", "Ruled out", "Ruled out", "Ruled out"]
+  expect tab.texts(css(".so-far")) == ["Passed", "Passed", "0 of 3"]
+  browsing.answer(tab, "0")
+  expect browsing.verdict(tab)[0] == "Right."
+  next(tab)
+  expect tab.texts(css(".progress span")) == ["Question 21", "19 of 20 right"]
+}
