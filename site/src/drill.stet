@@ -102,6 +102,7 @@ pub fn Drill.advance(edit self, seed: Int) {
     second_round.is_in_turn(next, @attempts)
       and (next.edge is not none or is_well_aimed(next.target, @attempts))
       and is_fresh(next, @attempts)
+      and exchanges_nothing(next, @attempts)
       and ties.is_due(next, @attempts)
   }
 
@@ -133,10 +134,18 @@ spec fn is_fresh(next: Example, attempts: [Attempt]) -> Bool {
   }
 }
 
+// It shows no sum from the last ten questions with its first two numbers exchanged.
+spec fn exchanges_nothing(next: Example, attempts: [Attempt]) -> Bool {
+  every index in max(attempts.size - 10, 0)..attempts.size {
+    not paper.shows_exchanged(next.question, attempts[index].example.question)
+  }
+}
+
 fn next_example(attempts: [Attempt], seed: Int) -> Example {
   claim second_round.is_in_turn(result, attempts)
   claim result.edge is not none or is_well_aimed(result.target, attempts)
   claim is_fresh(result, attempts)
+  claim exchanges_nothing(result, attempts)
   claim ties.is_due(result, attempts)
 
   aim = coach.focus(coach.standings(attempts))

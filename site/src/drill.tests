@@ -375,3 +375,42 @@ test "neither sum of an order question comes back exchanged, alone or as either 
     expect not shown(drill.example()).any(it => it is "(4.5 × 9) × 3" | "(3 × 9) × 4.5")
   }
 }
+
+// Turns "(2 + 0.125) − 2" into "(0.125 + 2) − 2". One that starts with − is left as it is.
+fn exchanged(written: Str) -> Text {
+  bare = written.replace("(", "").replace(")", "")
+  match bare.words().list() {
+    [a, symbol, b] if symbol != "−" => "{b} {symbol} {a}"
+    [a, symbol, b, then, c] if symbol != "−" => "({b} {symbol} {a}) {then} {c}"
+    else => written
+  }
+}
+
+fn expect_no_repeat(drill: Drill) {
+  for back, attempt in drill.attempts.reversed() {
+    for written in shown(attempt.example) {
+      expect back >= 20 or not shown(drill.example()).has(written)
+      expect back >= 10 or not shown(drill.example()).has(exchanged(written))
+    }
+  }
+}
+
+test "someone who keeps missing one of an edge's questions always gets another, and no repeat" {
+  set_time_limit(240s)
+  (edge, stage) = (each(0..3), each(0..3))
+  var drill = after_right_answers(12 + 3 * edge)
+  if edge == 2 {
+    drill.open = helpers.example(:result, "(2 + 0.125) − 2", :round_at_end, edge: Edge.cancellation)
+  }
+
+  for seed in 0..=60 {
+    if streaks(drill)[edge] == stage {
+      miss(edit drill, seed)
+    } else {
+      play(edit drill, :right, seed)
+    }
+
+    expect drill.example().edge == some(Edge.all[edge])
+    expect_no_repeat(drill)
+  }
+}

@@ -35,6 +35,24 @@ pub spec fn swapped(sum: Sum) -> Sum {
   if sum.second is some(second) { Sum { ..sum, first: second, second: sum.first } } else { sum }
 }
 
+// Whether one is the other with its first two numbers exchanged around + or ×.
+spec fn are_exchanged(one: Sum, other: Sum) -> Bool {
+  one.first.operator is :plus | :times
+    and other.first.operator == one.first.operator
+    and other.start == one.first.operand
+    and other.first.operand == one.start
+    and other.second == one.second
+}
+
+// The sums that a question puts on the screen.
+pub spec fn shown(question: Question) -> [Sum] {
+  if question.kind == :order { [question.sum, swapped(question.sum)] } else { [question.sum] }
+}
+
+pub spec fn shows_exchanged(next: Question, seen: Question) -> Bool {
+  any earlier in shown(seen) { any later in shown(next) { are_exchanged(earlier, later) } }
+}
+
 // How many of its steps are ×.
 pub spec fn products(sum: Sum) -> Int {
   Int(sum.first.operator == :times) + Int(sum.second is some(second) and second.operator == :times)
