@@ -5,12 +5,16 @@ import ./coach { Attempt, Standing }
 import ./edges { Edge }
 import ./paper
 import ./questions { Answer, Example }
-import ./search
+import ./search { Avoid }
 import ./second_round { Progress }
 import ./ties
+import ./sums { Sum }
 
 // A sum isn't asked about again until this many others have been.
 const memory = 20
+
+// The same, with its first two numbers exchanged. Cancellation has too few sums for a longer wait.
+const exchange_memory = 10
 
 // While `open` is none, the latest attempt is being explained.
 pub type Drill { pub readonly attempts: List<Attempt>, open: Example? }
@@ -141,6 +145,24 @@ spec fn exchanges_nothing(next: Example, attempts: [Attempt]) -> Bool {
   }
 }
 
+// What would repeat a recent question.
+fn repeats(attempts: [Attempt]) -> Avoid {
+  claim every next: Example {
+    result.allows(next.question) == (is_fresh(next, attempts) and exchanges_nothing(next, attempts))
+  }
+
+  asked = attempts[max(attempts.size - memory, 0)..].map(it => it.example.question.sum)
+  latest = attempts[max(attempts.size - exchange_memory, 0)..]
+  exchanged = latest.flat_map(it => it.example.question.exchanged())
+  prove every sum: Sum {
+    exchanged.has(sum) == any index in max(attempts.size - 10, 0)..attempts.size {
+      attempts[index].example.question.exchanged().has(sum)
+    }
+  }
+
+  Avoid { in_any_order: asked, as_shown: exchanged }
+}
+
 fn next_example(attempts: [Attempt], seed: Int) -> Example {
   claim second_round.is_in_turn(result, attempts)
   claim result.edge is not none or is_well_aimed(result.target, attempts)
@@ -158,14 +180,14 @@ fn next_example(attempts: [Attempt], seed: Int) -> Example {
 
   prove is_well_aimed(aim.belief, attempts)
 
-  recent = attempts[max(attempts.size - memory, 0)..].map(attempt => attempt.example.question.sum)
+  recent = repeats(attempts)
 
   // The aim is only a belief that's ruled out if they all are.
   if aim.is_cleared() and second_round.focus(attempts) is some(open) {
     return search.find_at_edge(open.edge, open.streak, recent, seed)
-      else panic("every edge question has more examples than the memory")
+      else panic("every edge question has more examples than repeats")
   }
 
   search.find(aim.request(), recent, seed)
-    else panic("every request has more examples than the memory")
+    else panic("every request has more examples than repeats")
 }

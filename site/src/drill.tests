@@ -116,18 +116,22 @@ test "a sum that was just explained doesn't come back as the other order, or on 
 }
 
 // A larger `least_digits` only leaves fewer examples, so this covers every request of the coach's.
-// None of those found is another reordered, so a recent question can only rule out one of them.
-test "every request has more examples than the drill remembers" {
+// None of those found is another reordered, so a recent question can only rule out one of them, and
+// another for each sum that it showed, exchanged.
+test "every request has more examples than can be repeats" {
+  set_time_limit(120s)
+  most_repeats = memory + 2 * exchange_memory
   for belief in Belief.all {
     for stage in 0..coach.streak_to_clear {
       form = coach.form_for(belief, stage)
       var found = List<Sum>()
-      for seed in 0..=memory {
-        example = search.find(search.Request { belief, form, least_digits: 5 }, found, seed)
+      for seed in 0..=most_repeats {
+        request = search.Request { belief, form, least_digits: 5 }
+        example = search.find(request, Avoid { in_any_order: found }, seed)
         if example is some(fresh) { found.push(fresh.question.sum) }
       }
 
-      expect Set.of(found).size == memory + 1
+      expect Set.of(found).size == most_repeats + 1
     }
   }
 }

@@ -36,7 +36,7 @@ pub spec fn swapped(sum: Sum) -> Sum {
 }
 
 // Whether one is the other with its first two numbers exchanged around + or ×.
-spec fn are_exchanged(one: Sum, other: Sum) -> Bool {
+pub spec fn are_exchanged(one: Sum, other: Sum) -> Bool {
   one.first.operator is :plus | :times
     and other.first.operator == one.first.operator
     and other.start == one.first.operand
@@ -50,7 +50,9 @@ pub spec fn shown(question: Question) -> [Sum] {
 }
 
 pub spec fn shows_exchanged(next: Question, seen: Question) -> Bool {
-  any earlier in shown(seen) { any later in shown(next) { are_exchanged(earlier, later) } }
+  any earlier in shown(seen) {
+    any later in shown(next) { are_exchanged(earlier, later) }
+  }
 }
 
 // How many of its steps are ×.

@@ -56,6 +56,22 @@ pub fn Answer.can_be_given(self) -> Bool {
   }
 }
 
+// The sums that it puts on the screen.
+pub fn Question.shown(self) -> List<Sum> {
+  claim result == paper.shown(self)
+
+  if @kind == :order { [@sum, @sum.reordered()] } else { [@sum] }
+}
+
+// Those sums, with their first two numbers exchanged where they can be.
+pub fn Question.exchanged(self) -> List<Sum> {
+  claim every sum: Sum {
+    result.has(sum) == paper.shown(self).any(it => paper.are_exchanged(it, sum))
+  }
+
+  @shown().filter_map(sum => sum.exchanged())
+}
+
 // What someone who follows this method would answer, or none if their working is refused. An order
 // that mixes × with + or − has no answer either.
 pub fn Question.answer_by(self, method: Method) -> Answer? {

@@ -27,14 +27,22 @@ pub table Form | kind: Kind | terms: Int {
 
 pub data Request { belief: Belief, form: Form, least_digits: Int }
 
-// Returns one of the smallest examples that fit the request, and whose sum isn't one to avoid, in
-// either order. The seed chooses between examples of the same size.
-pub fn find(request: Request, avoid: [Sum], seed: Int) -> Example? {
+// The sums that a search has to leave out. Those `in_any_order` are also left out with their steps
+// swapped, and those `as_shown` only where a question would show them.
+pub data Avoid { in_any_order: List<Sum> = [], as_shown: List<Sum> = [] }
+
+pub fn Avoid.allows(self, question: Question) -> Bool {
+  not @in_any_order.has(question.sum)
+    and not @in_any_order.has(question.sum.reordered())
+    and not question.shown().any(sum => @as_shown.has(sum))
+}
+
+// Returns one of the smallest examples that fit the request, and that aren't to be avoided. The
+// seed chooses between examples of the same size.
+pub fn find(request: Request, avoid: Avoid, seed: Int) -> Example? {
   claim if result is some(example) { example.target == request.belief and example.edge is none }
   claim if result is some(example) {
-    example.question.kind == request.form.kind
-      and not avoid.has(example.question.sum)
-      and not avoid.has(example.question.sum.reordered())
+    example.question.kind == request.form.kind and avoid.allows(example.question)
   }
 
   claim if result is some(example) {
@@ -56,16 +64,15 @@ pub fn find(request: Request, avoid: [Sum], seed: Int) -> Example? {
   none
 }
 
-fn fits(request: Request, sum: Sum, avoid: [Sum]) -> Bool {
+fn fits(request: Request, sum: Sum, avoid: Avoid) -> Bool {
   example = Example.of(Question { kind: request.form.kind, sum }, request.belief) else return false
-  is_new = not avoid.has(sum) and not avoid.has(sum.reordered())
-  is_new
+  avoid.allows(example.question)
     and has_form(example, request.form)
     and is_fair(example, tests_a_tie: request.form == :tie_going_up)
 }
 
 // The same, for one of an edge's three questions. It may be aimed at any belief.
-pub fn find_at_edge(edge: Edge, stage: Stage, avoid: [Sum], seed: Int) -> Example? {
+pub fn find_at_edge(edge: Edge, stage: Stage, avoid: Avoid, seed: Int) -> Example? {
   claim if result is some(example) { is_wanted_at_edge(example, edge, stage, avoid) }
 
   // Leaving out the operations that the edge can't have only saves time.
@@ -86,24 +93,22 @@ pub fn find_at_edge(edge: Edge, stage: Stage, avoid: [Sum], seed: Int) -> Exampl
   none
 }
 
-spec fn is_wanted_at_edge(example: Example, edge: Edge, stage: Stage, avoid: [Sum]) -> Bool {
-  sum = example.question.sum
+spec fn is_wanted_at_edge(example: Example, edge: Edge, stage: Stage, avoid: Avoid) -> Bool {
   example.edge == some(edge)
     and edge.stage_of(example.question) == some(stage)
-    and not avoid.has(sum)
-    and not avoid.has(sum.reordered())
+    and avoid.allows(example.question)
 }
 
 // An edge question is aimed at the first of these that it exposes. Rounding at the end leads, since
 // what a middle result loses is the lesson of most edges.
 const edge_targets: List<Belief> = [:round_at_end, :even_spacing, :chopping, :ties_up]
 
-fn edge_example(edge: Edge, stage: Stage, sum: Sum, avoid: [Sum]) -> Example? {
+fn edge_example(edge: Edge, stage: Stage, sum: Sum, avoid: Avoid) -> Example? {
   claim if result is some(example) { is_wanted_at_edge(example, edge, stage, avoid) }
 
   question = Question { kind: edge.kind_at(stage), sum }
   if edge.stage_of(question) != some(stage) or multiplies_by_one(sum) { return none }
-  if avoid.has(sum) or avoid.has(sum.reordered()) { return none }
+  if not avoid.allows(question) { return none }
   form: Form = if question.kind == :order { :better_order } else { :two_steps }
   for target in edge_targets {
     example = Example.of(question, target, edge: edge) else continue

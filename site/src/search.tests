@@ -5,8 +5,8 @@ fn size(example: Example) -> Int {
   example.question.sum.text().bytes.count(byte => byte.is_digit())
 }
 
-fn must_find(request: Request, avoid: [Sum], seed: Int) -> Example {
-  find(request, avoid, seed) else panic("no example was found")
+fn must_find(request: Request, avoid: List<Sum>, seed: Int) -> Example {
+  find(request, Avoid { in_any_order: avoid }, seed) else panic("no example was found")
 }
 
 test "the smallest tie that goes down is 9 + 8, whatever the seed" (seed: Int) {
@@ -22,7 +22,9 @@ test "each belief is exposed at the smallest size that it can be" {
       :two_steps,
       if belief is :ties_up | :chopping { :equal_orders } else { :better_order },
     ]
-    forms.map(form => find(Request { belief, form, least_digits: 2 }, [], 1).map(it => size(it)))
+    forms.map(
+      form => find(Request { belief, form, least_digits: 2 }, Avoid {}, 1).map(it => size(it))
+    )
   })
 
   expect smallest == [[2, 3, 4], [3, 4, 4], [none, 4, 4], [3, 4, 4]]
@@ -93,13 +95,16 @@ test "each of the nine edge questions is found at the smallest size that it can 
     == "result result order result result order result result result"
 }
 
-// None of those found is another reordered, so a recent question can only rule out one of them.
-test "each edge question has more examples than the drill remembers, and they're all fair" {
+// None of those found is another reordered. So each of the last twenty questions rules out one of
+// them at most, and each of the last ten another for each sum that it showed, which makes 40. For
+// cancellation it's 30, since the other order of such a sum starts with −, and can't be exchanged.
+test "each edge question has more examples than can be repeats, and they're all fair" {
   set_time_limit(240s)
   (edge, stage) = (each(Edge.all), each(0..edges.stage_count))
   var found = List<Sum>()
-  for seed in 0..=20 {
-    example = find_at_edge(edge, stage, found, seed) else panic("it ran out")
+  for seed in 0..=(if edge == :cancellation { 30 } else { 40 }) {
+    example =
+      find_at_edge(edge, stage, Avoid { in_any_order: found }, seed) else panic("it ran out")
     sum = example.question.sum
     expect not found.has(sum) and not found.has(sum.reordered())
     found.push(sum)

@@ -89,6 +89,14 @@ pub fn Sum.reordered(self) -> Sum {
   Sum { start: @start, first: second, second: @first }
 }
 
+// The same sum with its first two numbers exchanged, or none if they're around a −.
+pub fn Sum.exchanged(self) -> Sum? {
+  claim every other: Sum { (result == some(other)) == paper.are_exchanged(self, other) }
+
+  if @first.operator == :minus { return none }
+  Sum { ..self, start: @first.operand, first: Step { ..@first, operand: @start } }
+}
+
 pub fn Sum.largest_term(self) -> Eighths {
   max(max(@start.eighths(), @first.operand.eighths()), @second?.operand.eighths() else 0)
 }
