@@ -7,8 +7,8 @@ import ./paper
 import ./questions { Answer, Example }
 import ./search { Avoid }
 import ./second_round { Progress }
-import ./ties
 import ./sums { Sum }
+import ./ties
 
 // A sum isn't asked about again until this many others have been.
 const memory = 20
