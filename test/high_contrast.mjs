@@ -28,7 +28,7 @@ async function show(screen) {
   await page.hover("h1");
 }
 
-// The kinds of thing that the page can show. `shows` is a selector for what each scene is there for.
+// The kinds of thing that the page can show. `shows` selects what each scene is there for.
 const scenes = [
   { shows: "button:disabled" },
   { shows: ".pin.picked", clicks: [["#line"], ["summary"]] },
@@ -108,7 +108,7 @@ async function expectBinary(kept, rest) {
 
 for (const theme of ["light", "dark"]) describe(theme, { timeout: 300_000 }, () => {
   beforeEach(async () => {
-    await page.setColors(theme);
+    await page.setTheme(theme);
     await page.load(save([], tie));
     await page.hover("h1");
   });
@@ -142,7 +142,8 @@ for (const theme of ["light", "dark"]) describe(theme, { timeout: 300_000 }, () 
       await expectReadable(".results");
 
       // Only the chosen card is filled, so that it stands out from the first, which is no button.
-      const corners = (await page.boxes(".result")).map((it) => ({ x: it.right - 10, y: it.y + 10 }));
+      const boxes = await page.boxes(".result");
+      const corners = boxes.map((it) => ({ x: it.right - 10, y: it.y + 10 }));
       const [plain, ...fills] = await brightness(corners);
       assert.deepEqual(
         fills.map((fill) => contrast(fill, plain) >= readable),
@@ -165,7 +166,7 @@ for (const theme of ["light", "dark"]) describe(theme, { timeout: 300_000 }, () 
   });
 
   for (const { shows, saved, screen, clicks = [] } of scenes) {
-    test(`with ${shows}, all of the text can be read, and the legend matches the line`, async () => {
+    test(`with ${shows}, all text can be read, and the legend matches the line`, async () => {
       if (saved) await page.load(saved);
       if (screen) await show(screen);
       for (const target of clicks) await page.click(...target);

@@ -40,7 +40,8 @@ function charactersIn(selector) {
         range.setEnd(node, index + 1);
         const { x, y, width, height } = range.getBoundingClientRect();
         if (width === 0) continue;
-        const box = { x: x + width / 6, y: y + height / 6, width: width / 1.5, height: height / 1.5 };
+        const [dx, dy] = [width / 6, height / 6];
+        const box = { x: x + dx, y: y + dy, width: width - 2 * dx, height: height - 2 * dy };
         found.push({ text: node.data, box });
       }
     }

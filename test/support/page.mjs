@@ -44,6 +44,7 @@ export async function openPage(site) {
   const server = await serve(site);
   const profile = mkdtempSync(join(tmpdir(), "tiny-floats-"));
   const flags = ["--headless", "--remote-debugging-pipe", `--user-data-dir=${profile}`];
+  flags.push("--blink-settings=primaryHoverType=2,availableHoverTypes=2");  // As if it had a mouse.
   if (process.getuid() === 0) flags.push("--no-sandbox");  // It won't start as root otherwise.
   const program = process.env.CHROME ?? process.env.CHROME_PATH ?? "chromium";
   const chromium = spawn(program, flags, { stdio: ["ignore", "ignore", "ignore", "pipe", "pipe"] });
@@ -63,9 +64,11 @@ export async function openPage(site) {
       return result.value;
     },
 
-    async setColors(theme, forced = "active") {
+    async setTheme(theme) {
       const media = {
-        "forced-colors": forced, "prefers-color-scheme": theme, "prefers-reduced-motion": "reduce",
+        "forced-colors": "active",
+        "prefers-color-scheme": theme,
+        "prefers-reduced-motion": "reduce",
       };
       const features = Object.entries(media).map(([name, value]) => ({ name, value }));
       await send("Emulation.setEmulatedMedia", { features });
@@ -112,7 +115,8 @@ export async function openPage(site) {
       await page.run((label, option) => {
         const menu = document.querySelector(`select[aria-label="${label}"]`);
         menu.selectedIndex = [...menu.options].findIndex((it) => it.text === option);
-        for (const type of ["input", "change"]) menu.dispatchEvent(new Event(type, { bubbles: true }));
+        menu.dispatchEvent(new Event("input", { bubbles: true }));
+        menu.dispatchEvent(new Event("change", { bubbles: true }));
       }, label, option);
       await page.settle();
     },
@@ -122,14 +126,9 @@ export async function openPage(site) {
     }, selector),
 
     boxes: (selector) => page.run((selector) => {
-      return [...document.querySelectorAll(selector)].map((it) => it.getBoundingClientRect().toJSON());
+      const all = [...document.querySelectorAll(selector)];
+      return all.map((it) => it.getBoundingClientRect().toJSON());
     }, selector),
-
-    // At twice the scale, a thin stroke has its full color.
-    async resize(width, height) {
-      const metrics = { width, height, deviceScaleFactor: 2, mobile: false };
-      await send("Emulation.setDeviceMetricsOverride", metrics);
-    },
 
     // A PNG of the window, in base64.
     picture: async () => (await send("Page.captureScreenshot", { optimizeForSpeed: true })).data,
@@ -142,6 +141,9 @@ export async function openPage(site) {
   };
 
   await send("Page.enable");
-  await page.resize(1280, 1600);
+
+  // This is tall enough for any screen. At twice the scale, a thin stroke has its full color.
+  const metrics = { width: 1280, height: 1600, deviceScaleFactor: 2, mobile: false };
+  await send("Emulation.setDeviceMetricsOverride", metrics);
   return page;
 }

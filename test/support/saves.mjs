@@ -5,12 +5,12 @@ for (const gap of [0.125, 0.125, 0.25, 0.5, 1, 2, 4, 8]) {
 }
 
 const tiny = (word) => ({ code: values.indexOf(Number(word)) });
-const step = (symbol, operand) =>
-  symbol && { operator: { "+": "plus", "−": "minus", "×": "times" }[symbol], operand: tiny(operand) };
+const operators = { "+": "plus", "−": "minus", "×": "times" };
+const step = ([symbol, word]) => symbol && { operator: operators[symbol], operand: tiny(word) };
 
 export function example(kind, text, target, edge) {
   const words = text.replace(/[()]/g, "").split(" ");
-  const sum = { start: tiny(words[0]), first: step(words[1], words[2]), second: step(words[3], words[4]) };
+  const sum = { start: tiny(words[0]), first: step(words.slice(1)), second: step(words.slice(3)) };
   return { question: { kind, sum }, target, edge };
 }
 
