@@ -1,7 +1,6 @@
 import test_tabs { BrowserTab, css, wait }
 import ./browsing { answer, next, open_at, open_page, set_drill, verdict }
-import ./coach { Attempt }
-import ./helpers { edge_examples, example, examples }
+import ./helpers { edge_examples, example, examples, getting_right }
 
 with test_tabs
 
@@ -68,7 +67,7 @@ test "whatever puts up a new question or sum brings it into sight, on any screen
   set_time_limit(120s)
   move = each(Move.next_question, Move.start_over, Move.open_from_history)
   (width, height) = each((375, 700), (700, 340), (1280, 500))
-  attempts = examples(4, 1).map(example => Attempt { example, answer: example.answer_by(:right) })
+  attempts = examples(4, 1).map(getting_right)
   tab = open_page()
   tab.resize(width, height)
   set_drill(tab, attempts, attempts[0].example)

@@ -341,7 +341,7 @@ test "a mistake at any of the nine edge questions starts just that edge again" {
 
 test "three right answers don't pass an edge unless they're to its three kinds of question" {
   example = helpers.edge_examples(1)[each(0..3)]
-  attempts = List.filled(3, Attempt { example, answer: example.answer_by(:right) })
+  attempts = List.filled(3, helpers.getting_right(example))
   expect not second_round.progress(:overflow, attempts).is_passed()
 }
 

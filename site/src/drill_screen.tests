@@ -3,8 +3,7 @@ import ./browsing { answer, next, open_page, set_drill, verdict }
 import ./beliefs { Belief }
 import ./coach { Attempt }
 import ./edges { Edge }
-import ./helpers { edge_examples, example, right_answers }
-import ./questions { Example }
+import ./helpers { edge_examples, example, falling_for, getting_right, giving, right_answers }
 
 with test_tabs
 
@@ -252,10 +251,6 @@ test "the closing message names no belief for a slip that fits none" {
   expect_closing(finish_after("1"), "You never fell for any of the four beliefs.")
 }
 
-fn giving(given: Str, asked: Example) -> Attempt {
-  Attempt { example: asked, answer: :number(helpers.point(given)) }
-}
-
 test "the closing message names each belief once, and in the scoreboard's order" {
   set_time_limit(120s)
   on_a_sum = giving("16", example(:result, "16 + 1.5", :chopping))
@@ -265,7 +260,7 @@ test "the closing message names each belief once, and in the scoreboard's order"
     giving("0.25", example(:result, "(1.125 + 1) − 2", :round_at_end, edge: Edge.cancellation)),
   ]
 
-  passes = edge_examples(1).map(it => Attempt { example: it, answer: it.answer_by(:right) })
+  passes = edge_examples(1).map(getting_right)
   var attempts = right_answers(12)
   for index, mistake in on_edges { attempts += [mistake] + passes[3 * index..3 * index + 3] }
   tab = open_page()
@@ -296,7 +291,7 @@ test "the closing message names just the beliefs that History does, whichever ro
         else => example(:result, on_edge, belief, edge: edge)
       }
 
-      attempts.push(Attempt { example: asked, answer: asked.answer_by(:mistaken(belief)) })
+      attempts.push(falling_for(asked))
     }
 
     set_drill(tab, attempts + finish, none)

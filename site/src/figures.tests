@@ -3,9 +3,8 @@
 import test_tabs { BrowserTab, css }
 import ./beliefs { Method }
 import ./browsing { enter_sum, open_page, set_drill }
-import ./coach { Attempt }
 import ./format
-import ./helpers { edge_examples, examples, numbers_in, sum }
+import ./helpers { edge_examples, examples, falling_for, numbers_in, sum }
 import ./numbers { Number }
 import ./questions { Answer, Example }
 import ./sums { Sum, Working }
@@ -104,10 +103,7 @@ test "each form of question shows the numbers that it was marked by, in full" {
 
 test "the history has each answer as it was marked, and opens the one that's clicked" {
   set_time_limit(120s)
-  attempts = (examples(6, 1) + edge_examples(1)).map(example => {
-    Attempt { example, answer: example.answer_by(:mistaken(example.target)) }
-  })
-
+  attempts = (examples(6, 1) + edge_examples(1)).map(falling_for)
   tab = open_page()
   set_drill(tab, attempts, attempts[0].example)
   for index, attempt in attempts.reversed() {

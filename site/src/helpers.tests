@@ -1,11 +1,11 @@
-// Lets tests write and read numbers and sums as the page shows them.
+// Lets tests write numbers, sums and attempts as the page shows them, and read its numbers back.
 import ./beliefs { Belief }
 import ./coach { Attempt }
 import ./drill { Drill }
 import ./edges { Edge }
 import ./format { Eighths, Tiny }
 import ./numbers { Number }
-import ./questions { Example, Kind, Question }
+import ./questions { Answer, Example, Kind, Question }
 import ./search { Avoid, Request }
 import ./sums { Operator, Step, Sum }
 
@@ -63,6 +63,21 @@ pub fn edge_examples(seed: Int) -> List<Example> {
   Edge.all.flat_map(edge => List.filled_by(edges.stage_count, stage => {
     search.find_at_edge(edge, stage, Avoid {}, seed) else panic("there's no such example")
   }))
+}
+
+pub fn getting_right(asked: Example) -> Attempt {
+  Attempt { example: asked, answer: asked.answer_by(:right) }
+}
+
+// Gives the answer of the belief that the example is aimed at.
+pub fn falling_for(asked: Example) -> Attempt {
+  Attempt { example: asked, answer: asked.answer_by(:mistaken(asked.target)) }
+}
+
+// `given` is a value such as "18", or "∞".
+pub fn giving(given: Str, asked: Example) -> Attempt {
+  answer: Answer = if given == "∞" { :infinity } else { :number(point(given)) }
+  Attempt { example: asked, answer }
 }
 
 // The first answers of someone who's never wrong.

@@ -1,7 +1,6 @@
 import test_tabs { css }
 import ./browsing { answer, next, open_at, open_page, set_drill }
-import ./coach { Attempt }
-import ./helpers { examples }
+import ./helpers { examples, getting_right }
 
 with test_tabs
 
@@ -27,7 +26,7 @@ test "answers are listed newest first, and one opens on the workbench with its b
 }
 
 test "a sum from far down the history is in sight when it opens on the workbench" {
-  attempts = examples(4, 1).map(example => Attempt { example, answer: example.answer_by(:right) })
+  attempts = examples(4, 1).map(getting_right)
   tab = open_page()
   tab.resize(375, 700)
   set_drill(tab, attempts, attempts[0].example)

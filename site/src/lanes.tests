@@ -1,10 +1,9 @@
 import random
 import test_tabs { BrowserTab, css, wait }
 import ./browsing { answer, open_at, open_page, set_drill, verdict, x_of_label }
-import ./coach { Attempt }
 import ./edges { Edge }
 import ./format { Tiny }
-import ./helpers { edge_examples, examples, number, numbers_in, point }
+import ./helpers { edge_examples, examples, giving, number, numbers_in }
 import ./numbers { Number }
 
 with test_tabs
@@ -209,16 +208,16 @@ test "whatever is picked, the line shows where it is and covers no caption, on a
   tab.resize(each(320, 1280), 700)
   example = helpers.example(:result, "(16 + 1) + 1.5", :chopping)
   for text in ["12", "15", "16", "18", "20", "22"] {
-    set_drill(tab, [Attempt { example, answer: :number(point(text)) }], none)
+    set_drill(tab, [giving(text, example)], none)
     expect_pick_shown(tab, number(text))
   }
 
   tab.click("Show all")
   for tiny in Tiny.all() {
-    set_drill(tab, [Attempt { example, answer: :number(tiny.eighths()) }], none)
+    set_drill(tab, [giving(tiny.number().text(), example)], none)
     expect_pick_shown(tab, tiny.number())
   }
 
-  set_drill(tab, [Attempt { example, answer: :infinity }], none)
+  set_drill(tab, [giving("∞", example)], none)
   expect_pick_shown(tab, :infinity)
 }

@@ -2,8 +2,7 @@ import json
 import test_tabs { css, wait }
 import ./beliefs { Method }
 import ./browsing { next, open_page, set_drill }
-import ./coach { Attempt }
-import ./helpers { example }
+import ./helpers { example, falling_for, getting_right }
 
 with test_tabs
 
@@ -57,10 +56,8 @@ test "a tab that's open when the save is damaged keeps its answers, and saves th
 test "answering, moving on and reloading lose nothing from a long drill" {
   tie = example(:result, "9 + 8", :ties_up)
   other = example(:result, "16 + 1.5", :chopping)
-  first = Attempt { example: tie, answer: tie.answer_by(:mistaken(:ties_up)) }
-  rest = List.filled(1000, Attempt { example: other, answer: other.answer_by(:right) })
   tab = open_page()
-  set_drill(tab, [first] + rest, other)
+  set_drill(tab, [falling_for(tie)] + List.filled(1000, getting_right(other)), other)
   browsing.answer(tab, "18")
   next(tab)
   tab.reload()

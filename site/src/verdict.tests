@@ -1,8 +1,7 @@
 import test_tabs { BrowserTab, css }
 import ./browsing { answer, click_value, next, open_at, open_page, set_drill, verdict }
-import ./coach { Attempt }
 import ./edges { Edge }
-import ./helpers { edge_examples, example, examples }
+import ./helpers { edge_examples, example, examples, giving }
 
 with test_tabs
 
@@ -49,7 +48,7 @@ test "no form of question shows an error before Check, with or without a pick" {
   set_time_limit(120s)
   tab = open_page()
   all = examples(4, 1) + edge_examples(1)
-  earlier = Attempt { example: example(:result, "9 + 8", :ties_up), answer: :infinity }
+  earlier = giving("∞", example(:result, "9 + 8", :ties_up))
   for asked in all {
     set_drill(tab, [earlier], asked)
     expect not shows_an_error(tab)

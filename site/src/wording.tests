@@ -1,12 +1,6 @@
-import ./coach { Attempt }
 import ./format { Tiny }
-import ./helpers { example, examples, number, numbers_in }
+import ./helpers { example, examples, falling_for, number, numbers_in }
 import ./sums { Operator, Step }
-
-fn fall_for(text: Str, belief: Belief) -> Attempt {
-  asked = example(:result, text, belief)
-  Attempt { example: asked, answer: asked.answer_by(:mistaken(belief)) }
-}
 
 test "the better order is named with its own result" {
   expect outcome(example(:order, "(1 + 1) + 16", :round_at_end))
@@ -24,7 +18,9 @@ test "a mistaken result is measured from the right one" {
 test "the summary names just the beliefs that were fallen for" {
   expect summary([], []).contains("You never fell for any of the four beliefs.")
   falls = [
-    fall_for("16 − 1", :even_spacing), fall_for("9 + 8", :ties_up), fall_for("16 + 1.5", :chopping),
+    falling_for(example(:result, "16 − 1", :even_spacing)),
+    falling_for(example(:result, "9 + 8", :ties_up)),
+    falling_for(example(:result, "16 + 1.5", :chopping)),
   ]
   expect summary(falls, [])
     .contains("you stopped breaking ties upward, chopping and assuming even spacing.")
