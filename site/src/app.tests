@@ -1,5 +1,5 @@
 import test_tabs { BrowserTab, css, wait }
-import ./browsing { answer, next, open_at, open_page, set_drill, verdict }
+import ./browsing { answer, next, open_at, open_page, pick_anything, set_drill, verdict }
 import ./helpers { edge_examples, example, examples, getting_right }
 
 with test_tabs
@@ -32,7 +32,7 @@ test "on the narrowest phone, nothing sticks out of its sheet" {
   tab.resize(320, 700)
   for example in examples(6, 1) + edge_examples(1) {
     set_drill(tab, [], example)
-    if example.question.kind == :order { tab.click("Neither") } else { tab.click(css("#line")) }
+    pick_anything(tab, example, by_click: true)
     expect_on_sheet(tab)
     tab.click("Check")
     expect_on_sheet(tab)
@@ -129,12 +129,7 @@ test "after Check, the whole line is on any screen, and so is Next question if t
   ] {
     for by_key in [false, true] {
       set_drill(tab, [], asked)
-      if asked.question.kind == :order {
-        tab.click("Neither")
-      } else {
-        tab.press_in(css("#line"), "right")
-      }
-
+      pick_anything(tab, asked)
       if by_key { tab.press("enter") } else { tab.click("Check") }
       wait(1s)
       (line, button) = (tab.bounding_box(css("#line")), tab.bounding_box("Next question"))

@@ -37,6 +37,21 @@ pub fn answer(tab: BrowserTab, label: Str) {
   tab.click("Check")
 }
 
+// Enables Check, for a test that doesn't mind whether it's right. A click picks nothing when the
+// line is zoomed in between two values, but an arrow key always does.
+pub fn pick_anything(
+  tab: BrowserTab,
+  asked: Example,
+  order: Str = "Neither",
+  by_click: Bool = false,
+) {
+  match asked.question.kind {
+    :order => tab.click(order)
+    :result if by_click => tab.click(css("#line"))
+    :result => tab.press_in(css("#line"), "right")
+  }
+}
+
 pub fn next(tab: BrowserTab) {
   tab.click("Next question")
   wait(1s)
@@ -53,9 +68,14 @@ pub fn open_at(kind: Kind, sum: Str, target: Belief, edge: Edge? = none) -> Brow
 
 // Replaces the saved drill, as another tab might. If `open` is none, the last attempt is explained.
 pub fn set_drill(tab: BrowserTab, attempts: List<Attempt>, open: Example?, is_heard: Bool = true) {
-  saved = "\{\"attempts\":{json.encode(attempts)},\"open\":{json.encode(open)}}"
+  saved = save_text(attempts.map(it => json.encode(it)), json.encode(open))
   tab.store(:local, "drill", saved, is_heard: is_heard)
   wait(1s)
+}
+
+// A saved drill, from the JSON of each attempt and of the waiting question.
+pub fn save_text(attempts: [Text], open: Str) -> Text {
+  "\{\"attempts\":[{attempts.join(",")}],\"open\":{open}}"
 }
 
 // Builds a sum such as "(16 + 1) − 3" from the workbench's menus.

@@ -346,7 +346,7 @@ test "three right answers don't pass an edge unless they're to its three kinds o
 }
 
 // The sums that a question puts on the screen.
-fn shown(example: Example) -> List<Text> {
+fn written_sums(example: Example) -> List<Text> {
   sum = example.question.sum
   if example.question.kind == :order { [sum.text(), sum.reordered().text()] } else { [sum.text()] }
 }
@@ -360,7 +360,7 @@ test "a sum that was missed isn't among the next ten with its first two numbers 
   drill.open = helpers.example(:result, "(2 + 0.125) − 2", :round_at_end, edge: Edge.cancellation)
   for number in 20..=29 {
     miss(edit drill, seed + number)
-    expect shown(drill.example()) != ["(0.125 + 2) − 2"]
+    expect written_sums(drill.example()) != ["(0.125 + 2) − 2"]
   }
 }
 
@@ -376,7 +376,7 @@ test "neither sum of an order question comes back exchanged, alone or as either 
       play(edit drill, :right, seed + turn)
     }
 
-    expect not shown(drill.example()).any(it => it is "(4.5 × 9) × 3" | "(3 × 9) × 4.5")
+    expect not written_sums(drill.example()).any(it => it is "(4.5 × 9) × 3" | "(3 × 9) × 4.5")
   }
 }
 
@@ -392,9 +392,9 @@ fn exchanged(written: Str) -> Text {
 
 fn expect_no_repeat(drill: Drill) {
   for back, attempt in drill.attempts.reversed() {
-    for written in shown(attempt.example) {
-      expect back >= 20 or not shown(drill.example()).has(written)
-      expect back >= 10 or not shown(drill.example()).has(exchanged(written))
+    for written in written_sums(attempt.example) {
+      expect back >= 20 or not written_sums(drill.example()).has(written)
+      expect back >= 10 or not written_sums(drill.example()).has(exchanged(written))
     }
   }
 }

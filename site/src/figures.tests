@@ -12,7 +12,7 @@ import ./wording
 
 with test_tabs
 
-fn shown(tab: BrowserTab, selector: Str) -> List<Number> {
+fn numbers_at(tab: BrowserTab, selector: Str) -> List<Number> {
   tab.texts(css(selector)).flat_map(text => numbers_in(text))
 }
 
@@ -29,12 +29,12 @@ fn terms(of: Sum) -> List<Number> {
 
 fn expect_close_ups(tab: BrowserTab, workings: [Working]) {
   hops = workings.flat_map(working => working.hops())
-  expect shown(tab, ".close-up h3")
+  expect numbers_at(tab, ".close-up h3")
     == hops.flat_map(hop => [hop.from, hop.step.operand.number(), hop.exact])
 
-  expect shown(tab, ".neighbor.kept .value") == hops.map(hop => hop.kept)
+  expect numbers_at(tab, ".neighbor.kept .value") == hops.map(hop => hop.kept)
   rounded = hops.filter(hop => hop.exact != hop.kept)
-  expect shown(tab, ".close-up svg > text") == rounded.map(hop => hop.exact)
+  expect numbers_at(tab, ".close-up svg > text") == rounded.map(hop => hop.exact)
 }
 
 // Answers from the keyboard, and checks each place where the pick is shown on the way.
@@ -51,7 +51,8 @@ fn give(tab: BrowserTab, answer: Answer) {
         tab.click("Next value")
       }
 
-      expect shown(tab, ".blank, .pin.picked text, .reading b") == [Number.from_eighths(point); 3]
+      expect numbers_at(tab, ".blank, .pin.picked text, .reading b")
+        == [Number.from_eighths(point); 3]
     }
   }
 
@@ -60,20 +61,20 @@ fn give(tab: BrowserTab, answer: Answer) {
 
 fn expect_result_explained(tab: BrowserTab, example: Example) {
   (right, wrong) = (example.working(:right), example.working(:mistaken(example.target)))
-  expect shown(tab, ".equation") == terms(example.question.sum) + [right.result()]
-  expect shown(tab, ".instruction") == [wrong.result()]
-  expect shown(tab, "#verdict p:not(.how-far)") == [right.result()]
-  expect shown(tab, ".lane .flag") == [right.result(), wrong.result()]
+  expect numbers_at(tab, ".equation") == terms(example.question.sum) + [right.result()]
+  expect numbers_at(tab, ".instruction") == [wrong.result()]
+  expect numbers_at(tab, "#verdict p:not(.how-far)") == [right.result()]
+  expect numbers_at(tab, ".lane .flag") == [right.result(), wrong.result()]
   expect_close_ups(tab, [right])
 }
 
 fn expect_order_explained(tab: BrowserTab, example: Example) {
   written = example.question.sum
   (a, b) = (example.working(:right), example.reordered_working(:right))
-  expect shown(tab, "#subject") == [:finite(written.true_total())]
-  expect shown(tab, ".orders .mono") == terms(written) + terms(written.reordered())
+  expect numbers_at(tab, "#subject") == [:finite(written.true_total())]
+  expect numbers_at(tab, ".orders .mono") == terms(written) + terms(written.reordered())
   expect tab.texts(css(".orders .right span")) == [example.answer_by(:right).text()]
-  expect shown(tab, ".lane .flag") == [a.result(), b.result()]
+  expect numbers_at(tab, ".lane .flag") == [a.result(), b.result()]
   expect_close_ups(tab, [a, b])
 }
 
@@ -136,10 +137,10 @@ test "the workbench shows the longest numbers in full" {
   ] {
     enter_sum(tab, text)
     workings = Method.all().filter_map(method => sum(text).work(method))
-    expect shown(tab, ".result b") == workings.map(working => working.result())
-    expect shown(tab, ".result.right small") == [:finite(sum(text).true_total())]
+    expect numbers_at(tab, ".result b") == workings.map(working => working.result())
+    expect numbers_at(tab, ".result.right small") == [:finite(sum(text).true_total())]
     expect_words(tab, ".how-far", wording.error(sum(text)) else panic("it isn't refused"))
-    expect shown(tab, ".lane .flag") == [workings[0].result(), workings[3].result()]
+    expect numbers_at(tab, ".lane .flag") == [workings[0].result(), workings[3].result()]
     expect_close_ups(tab, workings[..1])
   }
 }

@@ -1,6 +1,6 @@
 import random
 import test_tabs { BrowserTab, css, wait }
-import ./browsing { answer, open_at, open_page, set_drill, verdict, x_of_label }
+import ./browsing { answer, open_at, open_page, pick_anything, set_drill, verdict, x_of_label }
 import ./edges { Edge }
 import ./format { Tiny }
 import ./helpers { edge_examples, examples, giving, number, numbers_in }
@@ -64,8 +64,8 @@ test "a step's label goes when it's dragged to the edge, and is never cut short"
   expect tab.count(css(".step")) == 0 and tab.is_visible("right: 18")
 }
 
-// Which stretch of the line is shown, in eighths.
-fn shown(tab: BrowserTab) -> (Text?, Text?) {
+// Where it starts and how wide it is, in eighths.
+fn stretch_in_view(tab: BrowserTab) -> (Text?, Text?) {
   (tab.attribute(css(".window"), "x"), tab.attribute(css(".window"), "width"))
 }
 
@@ -89,7 +89,7 @@ test "Check brings both orders back from the closest zoom, and the line can then
   expect_workings_in_view(tab)
   tab.click("Show all")
   wait(2s)
-  expect shown(tab) == ("0", "1088")
+  expect stretch_in_view(tab) == ("0", "1088")
 }
 
 test "the order that avoids ∞ or 0 is right, and both are in view after Check, on a phone too" {
@@ -154,19 +154,12 @@ test "however the line was moved, Check brings back the opening view, with both 
   var rng = random.new(width)
   for example in examples(2, width) + examples(6, width) + edge_examples(width) {
     set_drill(tab, [], example)
-    opening = shown(tab)
+    opening = stretch_in_view(tab)
     for _ in 0..=rng.below(4) { make(tab, Move.all[rng.below(Move.all.size)], rng.float()) }
-
-    // A click picks nothing when the line is zoomed in between two values, but an arrow always
-    // does.
-    match example.question.kind {
-      :order => tab.click("Neither")
-      :result => tab.press_in(css("#line"), "right")
-    }
-
+    pick_anything(tab, example)
     tab.click("Check")
     wait(1s)
-    expect shown(tab) == opening
+    expect stretch_in_view(tab) == opening
     expect_workings_in_view(tab)
   }
 }

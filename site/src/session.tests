@@ -1,7 +1,7 @@
 import json
-import test_tabs { css, wait }
+import test_tabs { BrowserTab, css, wait }
 import ./beliefs { Method }
-import ./browsing { next, open_page, set_drill }
+import ./browsing { next, open_page, save_text, set_drill }
 import ./helpers { example, falling_for, getting_right }
 
 with test_tabs
@@ -65,9 +65,17 @@ test "answering, moving on and reloading lose nothing from a long drill" {
   expect tab.texts(css(".finding")) == ["Suspected", "Ruled out", "Not tried yet", "Not tried yet"]
 }
 
+fn open_old_save(attempts: [Text], open: Str) -> BrowserTab {
+  tab = open_page()
+  tab.store(:local, "drill", save_text(attempts, open))
+  tab.reload()
+  wait(1s)
+  tab
+}
+
 // These were saved when no question about chopping had a tie. They answer 9 + 8 rightly, chop
 // 52 + 3, and then get 30 + 9 and (28 + 7) − 6 right.
-const early_attempts = [
+const early_attempts: List<Text> = [
   `{"example":{"question":{"kind":"result","sum":{"start":{"code":33},"first":{"operator":"plus","operand":{"code":32}}}},"target":"ties_up"},"answer":{"number":128}}`,
   `{"example":{"question":{"kind":"result","sum":{"start":{"code":53},"first":{"operator":"plus","operand":{"code":20}}}},"target":"chopping"},"answer":{"number":416}}`,
   `{"example":{"question":{"kind":"result","sum":{"start":{"code":47},"first":{"operator":"plus","operand":{"code":33}}}},"target":"chopping"},"answer":{"number":320}}`,
@@ -77,11 +85,7 @@ const early_attempts = [
 const early_question = `{"question":{"kind":"result","sum":{"start":{"code":53},"first":{"operator":"plus","operand":{"code":17}}}},"target":"chopping"}`
 
 test "an early save keeps its answers and its question, and three sums with no tie still count" {
-  tab = open_page()
-  early = "\{\"attempts\":[{early_attempts.join(",")}],\"open\":{early_question}}"
-  tab.store(:local, "drill", early)
-  tab.reload()
-  wait(1s)
+  tab = open_old_save(early_attempts, early_question)
   expect tab.texts(css(".equation")) == ["52 + 2.25 → ?"]
   expect tab.texts(css(".finding")) == ["Checking", "Suspected", "Not tried yet", "Not tried yet"]
   browsing.answer(tab, "56")
@@ -93,7 +97,7 @@ test "an early save keeps its answers and its question, and three sums with no t
 }
 
 // These were saved before there were edges, by someone who was never wrong.
-const first_round = [
+const first_round: List<Text> = [
   `{"example":{"question":{"kind":"result","sum":{"start":{"code":33},"first":{"operator":"plus","operand":{"code":32}}}},"target":"ties_up"},"answer":{"number":128}}`,
   `{"example":{"question":{"kind":"result","sum":{"start":{"code":53},"first":{"operator":"plus","operand":{"code":20}}}},"target":"chopping"},"answer":{"number":448}}`,
   `{"example":{"question":{"kind":"result","sum":{"start":{"code":41},"first":{"operator":"plus","operand":{"code":20}},"second":{"operator":"plus","operand":{"code":33}}}},"target":"round_at_end"},"answer":{"number":224}}`,
@@ -111,14 +115,7 @@ const first_round = [
 const practice_question = `{"question":{"kind":"result","sum":{"start":{"code":34},"first":{"operator":"minus","operand":{"code":23}}}},"target":"ties_up"}`
 
 test "a finished drill from before the edges opens at its question, and goes on to overflow" {
-  tab = open_page()
-  tab.store(
-    :local,
-    "drill",
-    "\{\"attempts\":[{first_round.join(",")}],\"open\":{practice_question}}",
-  )
-  tab.reload()
-  wait(1s)
+  tab = open_old_save(first_round, practice_question)
   expect tab.texts(css(".progress span, .equation"))
     == ["Question 13", "12 of 12 right", "10 − 3.75 → ?"]
   expect tab.texts(css(".finding")) == ["Ruled out", "Ruled out", "Ruled out", "Ruled out"]
@@ -132,7 +129,7 @@ test "a finished drill from before the edges opens at its question, and goes on 
 
 // These were saved when a sum could come straight back exchanged. They pass overflow and underflow,
 // and then give 0.125 for (2 + 0.125) − 2.
-const second_round_attempts = [
+const second_round_attempts: List<Text> = [
   `{"example":{"question":{"kind":"result","sum":{"start":{"code":41},"first":{"operator":"times","operand":{"code":30}}}},"target":"chopping","edge":"overflow"},"answer":"infinity"}`,
   `{"example":{"question":{"kind":"result","sum":{"start":{"code":35},"first":{"operator":"times","operand":{"code":35}}}},"target":"even_spacing","edge":"overflow"},"answer":{"number":960}}`,
   `{"example":{"question":{"kind":"order","sum":{"start":{"code":25},"first":{"operator":"times","operand":{"code":20}},"second":{"operator":"times","operand":{"code":33}}}},"target":"round_at_end","edge":"overflow"},"answer":{"choice":"reordered"}}`,
@@ -145,11 +142,7 @@ const second_round_attempts = [
 const exchanged_question = `{"question":{"kind":"result","sum":{"start":{"code":1},"first":{"operator":"plus","operand":{"code":16}},"second":{"operator":"minus","operand":{"code":16}}}},"target":"round_at_end","edge":"cancellation"}`
 
 test "a save whose waiting question is the last one exchanged still opens at that question" {
-  tab = open_page()
-  attempts = "{first_round.join(",")},{second_round_attempts.join(",")}"
-  tab.store(:local, "drill", "\{\"attempts\":[{attempts}],\"open\":{exchanged_question}}")
-  tab.reload()
-  wait(1s)
+  tab = open_old_save(first_round + second_round_attempts, exchanged_question)
   expect tab.count(css(".unreadable")) == 0
   expect tab.texts(css(".progress span, .equation"))
     == ["Question 20", "18 of 19 right", "(0.125 + 2) − 2 → ?"]

@@ -1,5 +1,7 @@
 import test_tabs { BrowserTab, css }
-import ./browsing { answer, click_value, next, open_at, open_page, set_drill, verdict }
+import ./browsing {
+  answer, click_value, next, open_at, open_page, pick_anything, set_drill, verdict,
+}
 import ./edges { Edge }
 import ./helpers { edge_examples, example, examples, giving }
 
@@ -52,11 +54,7 @@ test "no form of question shows an error before Check, with or without a pick" {
   for asked in all {
     set_drill(tab, [earlier], asked)
     expect not shows_an_error(tab)
-    match asked.question.kind {
-      :order => tab.click("Order A")
-      :result => tab.press_in(css("#line"), "right")
-    }
-
+    pick_anything(tab, asked, order: "Order A")
     expect not shows_an_error(tab)
     tab.click("Check")
     expect shows_an_error(tab)
