@@ -1,9 +1,10 @@
 import test_tabs { BrowserTab, css, wait }
-import ./browsing { answer, next, open_page, set_drill, verdict }
 import ./beliefs { Belief }
+import ./browsing { answer, next, open_page, set_drill, verdict }
 import ./coach { Attempt }
+import ./drill { after_right_answers }
 import ./edges { Edge }
-import ./helpers { edge_examples, example, falling_for, getting_right, giving, right_answers }
+import ./helpers { edge_examples, example, falling_for, getting_right, giving }
 
 with test_tabs
 
@@ -181,7 +182,7 @@ fn open_overflow() -> BrowserTab {
   tab = open_page()
   set_drill(
     tab,
-    right_answers(12),
+    after_right_answers(12).attempts,
     example(:result, "(64 + 64) − 16", :chopping, edge: Edge.overflow),
   )
   tab
@@ -224,7 +225,7 @@ fn expect_closing(tab: BrowserTab, middle: Str) {
 fn finish_after(given: Str) -> BrowserTab {
   tab = open_page()
   asked = example(:result, "(2 + 0.125) − 2", :round_at_end, edge: Edge.cancellation)
-  set_drill(tab, right_answers(18), asked)
+  set_drill(tab, after_right_answers(18).attempts, asked)
   while pick(tab) != given.to_float() { tab.press_in("Number line", "right") }
   tab.click("Check")
   for _ in 20..=22 {
@@ -261,12 +262,12 @@ test "the closing message names each belief once, and in the scoreboard's order"
   ]
 
   passes = edge_examples(1).map(getting_right)
-  var attempts = right_answers(12)
+  var attempts = after_right_answers(12).attempts
   for index, mistake in on_edges { attempts += [mistake] + passes[3 * index..3 * index + 3] }
   tab = open_page()
   set_drill(tab, attempts, none)
   expect_closing(tab, "Along the way, you stopped breaking ties upward and chopping.")
-  set_drill(tab, [on_a_sum] + right_answers(12) + [on_edges[0]] + passes, none)
+  set_drill(tab, [on_a_sum] + after_right_answers(12).attempts + [on_edges[0]] + passes, none)
   expect_closing(tab, "Along the way, you stopped chopping.")
 }
 
@@ -280,7 +281,7 @@ test "the closing message names just the beliefs that History does, whichever ro
     ("16 − 1", "11 × 11", Edge.overflow, Belief.even_spacing),
   ]
 
-  finish = right_answers(21)
+  finish = after_right_answers(21).attempts
   tab = open_page()
   for way in 0..81 {
     var attempts = List<Attempt>()

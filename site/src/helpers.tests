@@ -1,7 +1,6 @@
 // Lets tests write numbers, sums and attempts as the page shows them, and read its numbers back.
 import ./beliefs { Belief }
 import ./coach { Attempt }
-import ./drill { Drill }
 import ./edges { Edge }
 import ./format { Eighths, Tiny }
 import ./numbers { Number }
@@ -78,15 +77,4 @@ pub fn falling_for(asked: Example) -> Attempt {
 pub fn giving(given: Str, asked: Example) -> Attempt {
   answer: Answer = if given == "∞" { :infinity } else { :number(point(given)) }
   Attempt { example: asked, answer }
-}
-
-// The first answers of someone who's never wrong.
-pub fn right_answers(count: Int) -> List<Attempt> {
-  var drill = Drill()
-  for seed in 0..count {
-    drill.advance(seed)
-    drill.answer(drill.example(), drill.example().answer_by(:right))
-  }
-
-  drill.attempts
 }
