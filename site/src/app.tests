@@ -1,5 +1,5 @@
 import test_tabs { BrowserTab, css, wait }
-import ./browsing { answer, next, open_at, open_page, pick_anything, set_drill, verdict }
+import ./browsing { answer, enter_sum, next, open_at, open_page, pick_anything, set_drill, verdict }
 import ./helpers { edge_examples, example, examples, getting_right }
 
 with test_tabs
@@ -98,6 +98,30 @@ test "clicking about at random breaks nothing" {
   answer(tab, "18")
   tab.run_random_steps(120)
   expect tab.is_visible("Rounding in Tiny Floats")
+}
+
+fn expect_choices(tab: BrowserTab, sum: Str, belief: Str, formula: Str) {
+  tab.click("Workbench")
+  menus = ["First number", "First operation", "Second number", "Second operation", "Third number"]
+  expect menus.map(it => tab.value(it)).join(" ") == sum
+  expect tab.texts(css(".result[aria-pressed=true] span")) == [belief]
+  tab.click("The format")
+  expect tab.texts(css(".formula")) == [formula]
+}
+
+test "the workbench and the format keep their choices through a visit to the drill, until a reload" {
+  tab = open_page()
+  tab.click("Workbench")
+  enter_sum(tab, "(60 + 60) + 3")
+  tab.click(css("button.result:nth-of-type(2)"))
+  tab.click("The format")
+  tab.click(css(".stretch:first-child button:first-of-type"))
+  tab.click("Drill")
+  expect tab.texts(css(".progress span")) == ["Question 1"]
+  expect_choices(tab, "60 plus 60 plus 3", "Chopping", "1 × 0 = 0")
+  tab.reload()
+  expect tab.texts(css(".progress span")) == ["Question 1"]
+  expect_choices(tab, "1 plus 16 plus 1", "Rounding only at the end", "16 × 1.125 = 18")
 }
 
 test "arrowing back to an answered question leaves the focus on the tabs" {

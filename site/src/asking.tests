@@ -86,6 +86,15 @@ test "the next question starts with nothing picked" {
   expect picked(tab).is_empty() and tab.is_disabled("Check")
 }
 
+test "a pick is dropped by a visit to another screen" {
+  tab = open_page()
+  click_value(tab, "9")
+  expect picked(tab) == ["9"] and not tab.is_disabled("Check")
+  tab.click("Workbench")
+  tab.click("Drill")
+  expect picked(tab).is_empty() and tab.is_disabled("Check")
+}
+
 test "a double click on Check, or a held Enter, answers once and leaves the explanation up" {
   tab = open_page()
   click_value(tab, "16")

@@ -252,6 +252,22 @@ test "the closing message names no belief for a slip that fits none" {
   expect_closing(finish_after("1"), "You never fell for any of the four beliefs.")
 }
 
+test "the closing message names all four beliefs for someone who fell for each" {
+  mistakes = [
+    giving("16", example(:result, "16 − 1", :even_spacing)),
+    giving("18", example(:result, "(16 + 1) + 1", :round_at_end)),
+    giving("16", example(:result, "16 + 1.5", :chopping)),
+    giving("18", example(:result, "9 + 8", :ties_up)),
+  ]
+
+  tab = open_page()
+  set_drill(tab, mistakes + after_right_answers(12).attempts, none)
+  expect tab.texts(css(".progress span")) == ["Question 16", "12 of 16 right"]
+  expect tab.texts(css(".finished")) == [
+    "All four are ruled out. Along the way, you stopped breaking ties upward, chopping, rounding only at the end and assuming even spacing. Next comes a second round, on overflow, underflow and cancellation.",
+  ]
+}
+
 test "the closing message names each belief once, and in the scoreboard's order" {
   set_time_limit(120s)
   on_a_sum = giving("16", example(:result, "16 + 1.5", :chopping))

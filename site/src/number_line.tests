@@ -1,5 +1,5 @@
 import test_tabs { BrowserTab, css, wait }
-import ./browsing { click_value, labels, open_page, picked, x_of_label }
+import ./browsing { answer, click_value, labels, open_page, picked, x_of_label }
 
 with test_tabs
 
@@ -28,6 +28,38 @@ test "a click picks a value, and the arrow keys move to its neighbors" {
   expect picked(tab) == ["120"]
   for _ in 0..4 { tab.press("right") }
   expect picked(tab) == ["∞"]
+}
+
+test "the up and down arrows pick too, starting from the first value in view" {
+  tab = open_page()
+  for (key, pick) in [("up", "8"), ("up", "9"), ("down", "8"), ("down", "7.5")] {
+    tab.press_in(css("#line"), key)
+    expect picked(tab) == [pick]
+  }
+}
+
+test "Previous value stops at 0, and Next value stops at ∞" {
+  tab = open_whole_line()
+  click_value(tab, "0")
+  tab.click("Previous value")
+  expect tab.texts(css(".reading")) == ["0 is 000 000"]
+  click_value(tab, "120")
+  for _ in 0..2 { tab.click("Next value") }
+  expect tab.texts(css(".reading")) == ["∞ has no bits"]
+}
+
+test "after Check, the arrows pan the line and pick nothing, and Enter changes nothing" {
+  tab = open_page()
+  answer(tab, "18")
+  wait(1s)
+  expect (labels(tab).first(), labels(tab).last()) == ("8", "24")
+  for (key, first, last) in [("right", "11", "26"), ("left", "8", "24"), ("enter", "8", "24")] {
+    tab.press_in(css("#line"), key)
+    wait(1s)
+    expect (labels(tab).first(), labels(tab).last()) == (first, last) and picked(tab).is_empty()
+    expect tab.texts(css(".instruction")) == ["You picked 18."]
+    expect tab.texts(css(".progress span")) == ["Question 1", "0 of 1 right"]
+  }
 }
 
 test "∞ is set apart past the last value, and a click picks it, on a phone too" {

@@ -56,6 +56,21 @@ test "a result past 120 is stored as 120 or ∞, and ∞ stays through a later s
   expect tab.texts(css(".close-up h3")) == ["64 + 64 = 128", "∞ − 16 = ∞"]
 }
 
+// A belief's result, and how that compares with the right one.
+fn card(tab: BrowserTab, belief: Belief) -> List<Text> {
+  tab.texts(css("button.result:nth-of-type({Int(belief) + 1}) :is(b, small)"))
+}
+
+test "a belief can miss an overflow, or overflow where the right method doesn't" {
+  tab = open_workbench()
+  enter_sum(tab, "(120 × 8) × 0.125")
+  expect tab.texts(css(".result.right b")) == ["∞"]
+  expect card(tab, :chopping) == ["15", "misses the overflow"]
+  expect card(tab, :round_at_end) == ["120", "misses the overflow"]
+  enter_sum(tab, "(60 + 60) + 3")
+  expect card(tab, :even_spacing) == ["∞", "overflows"]
+}
+
 test "a working that runs off the end is drawn to ∞'s place, even if it comes back" {
   tab = open_workbench()
   enter_sum(tab, "(64 + 64) − 16")
@@ -75,6 +90,16 @@ test "rounding can rescue a sum whose true total is below zero" {
   tab.type("Third number", "18")
   expect results(tab) == "0 0 none none 0"
   expect tab.texts(css(".result small"))[0] == "true total −0.5"
+}
+
+test "a belief whose working goes below zero has no result, and isn't drawn" {
+  tab = open_workbench()
+  enter_sum(tab, "(1.5 + 16) − 18")
+  expect card(tab, :chopping) == ["none", "leaves the line"]
+  expect card(tab, :round_at_end) == ["none", "leaves the line"]
+  tab.click(css("button.result:nth-of-type(2)"))
+  wait(1s)
+  expect tab.texts(css("#line .flag")) == ["right: 0"]
 }
 
 test "the search finds a new sum that the chosen belief gets wrong" {
@@ -174,6 +199,17 @@ test "the stored result has its error, and the beliefs are still measured from t
     == ["gets away with it", "2 too low", "2 too low", "gets away with it"]
   tab.click("Swap the steps")
   expect stored_card(tab) == ["24", "true total 25", "4% too low"]
+}
+
+test "swapping a product with a sum changes the true total, and drops the fused multiply-add" {
+  tab = open_workbench()
+  enter_sum(tab, "(3 × 7) + 1")
+  expect stored_card(tab) == ["20", "true total 22", "9 1/11% too low"]
+  expect tab.count(css(".fused")) == 1
+  tab.click("Swap the steps")
+  expect tab.texts(css(".close-up h3")) == ["3 + 1 = 4", "4 × 7 = 28"]
+  expect stored_card(tab) == ["28", "true total 28", "spot on"]
+  expect tab.count(css(".fused")) == 0
 }
 
 test "a true total of 0 or less has an error too, but a refused sum has none" {
