@@ -1,5 +1,5 @@
 import test_tabs { BrowserTab, css, wait }
-import ./browsing { answer, enter_sum, next, open_at, open_page, pick_anything, set_drill, verdict }
+import ./browsing { answer, enter_sum, next, open_at, open_page, pick_anything, set_drill }
 import ./helpers { edge_examples, example, examples, getting_right }
 
 with test_tabs
@@ -81,15 +81,6 @@ test "whatever puts up a new question or sum brings it into sight, on any screen
   wait(1s)
   subject = tab.bounding_box(css("#subject"))
   expect subject.y >= 0.0 and subject.y + subject.height <= F64(height)
-}
-
-test "the drill goes on when the browser can't save it" {
-  tab = open_page()
-  tab.set_storage_full(true)
-  answer(tab, "16")
-  expect verdict(tab)[0] == "Right."
-  next(tab)
-  expect tab.texts(css(".progress span")) == ["Question 2", "1 of 1 right"]
 }
 
 test "clicking about at random breaks nothing" {

@@ -148,28 +148,6 @@ test "a pick doesn't carry over to another kind of question about the same sum" 
   expect tab.count(css(".orders")) == 1 and tab.is_disabled("Check")
 }
 
-test "a damaged save starts a fresh drill" {
-  tab = open_page()
-  tab.store(:local, "drill", `{"attempts":[]}`)
-  tab.reload()
-  expect tab.texts(css(".equation")) == ["9 + 8 → ?"]
-}
-
-test "when one saved example is no longer valid, the page says that the answers couldn't be read" {
-  tab = open_page()
-  answer(tab, "18")
-  saved = tab.stored(:local, "drill") else panic("nothing was saved")
-  tab.store(:local, "drill", saved.replace("ties_up", "chopping"))  // Chopping gets 9 + 8 right.
-  tab.reload()
-  expect tab.texts(css(".progress span")) == ["Question 1"]
-  expect tab.texts(css(".unreadable"))
-    == ["Your saved answers couldn't be read, so this is a new drill."]
-
-  wait(1s)
-  answer(tab, "16")
-  expect verdict(tab)[0] == "Right." and tab.count(css(".unreadable")) == 0
-}
-
 test "a pick at the far end of the line doesn't leave the workings out of sight" {
   tab = open_page()
   for _ in 0..32 { tab.press_in(css("#line"), "right") }

@@ -1,10 +1,54 @@
+// Saving the drill, and then opening saves that are damaged or old.
 import json
 import test_tabs { BrowserTab, css, wait }
 import ./beliefs { Method }
-import ./browsing { next, open_page, save_text, set_drill }
+import ./browsing { next, open_page, save_text, set_drill, verdict }
 import ./helpers { example, falling_for, getting_right }
 
 with test_tabs
+
+test "answering, moving on and reloading lose nothing from a long drill" {
+  tie = example(:result, "9 + 8", :ties_up)
+  other = example(:result, "16 + 1.5", :chopping)
+  tab = open_page()
+  set_drill(tab, [falling_for(tie)] + List.filled(1000, getting_right(other)), other)
+  browsing.answer(tab, "18")
+  next(tab)
+  tab.reload()
+  expect tab.texts(css(".progress span")) == ["Question 1003", "1001 of 1002 right"]
+  expect tab.texts(css(".finding")) == ["Suspected", "Ruled out", "Not tried yet", "Not tried yet"]
+}
+
+test "the drill goes on when the browser can't save it" {
+  tab = open_page()
+  tab.set_storage_full(true)
+  browsing.answer(tab, "16")
+  expect verdict(tab)[0] == "Right."
+  next(tab)
+  expect tab.texts(css(".progress span")) == ["Question 2", "1 of 1 right"]
+}
+
+test "a damaged save starts a fresh drill" {
+  tab = open_page()
+  tab.store(:local, "drill", `{"attempts":[]}`)
+  tab.reload()
+  expect tab.texts(css(".equation")) == ["9 + 8 → ?"]
+}
+
+test "when one saved example is no longer valid, the page says that the answers couldn't be read" {
+  tab = open_page()
+  browsing.answer(tab, "18")
+  intact = tab.stored(:local, "drill") else panic("nothing was saved")
+  tab.store(:local, "drill", intact.replace("ties_up", "chopping"))  // Chopping gets 9 + 8 right.
+  tab.reload()
+  expect tab.texts(css(".progress span")) == ["Question 1"]
+  expect tab.texts(css(".unreadable"))
+    == ["Your saved answers couldn't be read, so this is a new drill."]
+
+  wait(1s)
+  browsing.answer(tab, "16")
+  expect verdict(tab)[0] == "Right." and tab.count(css(".unreadable")) == 0
+}
 
 // What the page would save after two answers, one of which is wrong.
 fn saved_drill() -> Text {
@@ -51,18 +95,6 @@ test "a tab that's open when the save is damaged keeps its answers, and saves th
   tab.reload()
   tab.click("History")
   expect tab.count(css("tbody tr")) == 3
-}
-
-test "answering, moving on and reloading lose nothing from a long drill" {
-  tie = example(:result, "9 + 8", :ties_up)
-  other = example(:result, "16 + 1.5", :chopping)
-  tab = open_page()
-  set_drill(tab, [falling_for(tie)] + List.filled(1000, getting_right(other)), other)
-  browsing.answer(tab, "18")
-  next(tab)
-  tab.reload()
-  expect tab.texts(css(".progress span")) == ["Question 1003", "1001 of 1002 right"]
-  expect tab.texts(css(".finding")) == ["Suspected", "Ruled out", "Not tried yet", "Not tried yet"]
 }
 
 fn open_old_save(attempts: [Text], open: Str) -> BrowserTab {
@@ -149,7 +181,7 @@ test "a save whose waiting question is the last one exchanged still opens at tha
   expect tab.texts(css(".finding")) == ["Ruled out", "Ruled out", "Ruled out", "Ruled out"]
   expect tab.texts(css(".so-far")) == ["Passed", "Passed", "0 of 3"]
   browsing.answer(tab, "0")
-  expect browsing.verdict(tab)[0] == "Right."
+  expect verdict(tab)[0] == "Right."
   next(tab)
   expect tab.texts(css(".progress span")) == ["Question 21", "19 of 20 right"]
 }

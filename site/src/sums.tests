@@ -41,7 +41,8 @@ test "∞ × 0 has no result, but only for a method that got to ∞" {
   expect results("(1 − 2) × 0") == "off off off off off"
 }
 
-// The ticket's rules, in F64s, which hold all of these numbers exactly. NaN stands for a refusal.
+// README.md's rules for the format and the beliefs, in F64s, which hold all of these numbers
+// exactly. NaN stands for a refusal.
 fn model(written: Sum, method: Method) -> F64 {
   steps: List<Step> = if written.second is some(second) {
     [written.first, second]

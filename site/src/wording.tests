@@ -102,7 +102,8 @@ test "each error is the one that was worked out by hand" {
   expect error(helpers.sum("1 − 2")) is none and error(helpers.sum("(16 × 8) × 0")) is none
 }
 
-// The ticket's rule, by long division. Digits that ever end have ended within 64 places.
+// README.md's rule for the error, by long division. Digits that ever end have ended within 64
+// places.
 fn model_error(result: Number, total: Int) -> Text {
   :finite(stored) = result else return "infinitely far off"
   if stored == total { return "spot on" }
