@@ -1,7 +1,8 @@
 // What's on the workbench: a sum, and the belief that it's being compared with.
 import ./beliefs { Belief }
 import ./format { Tiny }
-import ./search { Avoid, Request }
+import ./repeats { Recent }
+import ./search { Request }
 import ./sums { Step, Sum }
 
 const one = Tiny { code: 8 }
@@ -28,6 +29,6 @@ pub fn find_example() {
   }
 
   request = Request { belief: @belief, form, least_digits: 4 }
-  found = search.find(request, Avoid { in_any_order: [@sum] }, Random.below(1_000_000_000))
+  found = search.find(request, Recent { asked: [@sum] }, Random.below(1_000_000_000))
   @sum = found?.question.sum else panic("every belief has many examples")
 }

@@ -1,4 +1,4 @@
-// Weighs the answers so far, and decides what to ask next.
+// Weighs the answers so far, and decides which belief to ask about next, and in what form.
 import json { Json }
 import ./beliefs { Belief }
 import ./questions { Answer, Diagnosis, Example }

@@ -5,7 +5,8 @@ import ./edges { Edge }
 import ./format { Eighths, Tiny }
 import ./numbers { Number }
 import ./questions { Answer, Example, Kind, Question }
-import ./search { Avoid, Request }
+import ./repeats { Recent }
+import ./search { Request }
 import ./sums { Operator, Step, Sum }
 
 pub fn point(text: Str) -> Eighths {
@@ -53,15 +54,21 @@ pub fn example(kind: Kind, text: Str, target: Belief, edge: Edge? = none) -> Exa
 pub fn examples(least_digits: Int, seed: Int) -> List<Example> {
   Belief.all.flat_map(belief => List.filled_by(coach.streak_to_clear, stage => {
     request = Request { belief, form: coach.form_for(belief, stage), least_digits }
-    search.find(request, Avoid {}, seed + stage) else panic("there's no such example")
+    search.find(request, Recent {}, seed + stage) else panic("there's no such example")
   }))
 }
 
 // The second round's nine questions, in order.
 pub fn edge_examples(seed: Int) -> List<Example> {
   Edge.all.flat_map(edge => List.filled_by(edges.stage_count, stage => {
-    search.find_at_edge(edge, stage, Avoid {}, seed) else panic("there's no such example")
+    search.find_at_edge(edge, stage, Recent {}, seed) else panic("there's no such example")
   }))
+}
+
+// The sums that a question puts on the screen.
+pub fn written_sums(example: Example) -> List<Text> {
+  sum = example.question.sum
+  if example.question.kind == :order { [sum.text(), sum.reordered().text()] } else { [sum.text()] }
 }
 
 pub fn getting_right(asked: Example) -> Attempt {

@@ -8,6 +8,7 @@ import ./numbers { parts_per_eighth }
 import ./numerals
 import ./paper
 import ./questions { Example, Kind, Question }
+import ./repeats { Recent }
 import ./rounding
 import ./sums { Operator, Step, Sum }
 
@@ -27,22 +28,12 @@ pub table Form | kind: Kind | terms: Int {
 
 pub data Request { belief: Belief, form: Form, least_digits: Int }
 
-// The sums that a search has to leave out. Those `in_any_order` are also left out with their steps
-// swapped, and those `as_shown` only where a question would show them.
-pub data Avoid { in_any_order: List<Sum> = [], as_shown: List<Sum> = [] }
-
-pub fn Avoid.allows(self, question: Question) -> Bool {
-  not @in_any_order.has(question.sum)
-    and not @in_any_order.has(question.sum.reordered())
-    and not question.shown().any(sum => @as_shown.has(sum))
-}
-
-// Returns one of the smallest examples that fit the request, and that aren't to be avoided. The
+// Returns one of the smallest examples that fit the request, and that repeat nothing recent. The
 // seed chooses between examples of the same size.
-pub fn find(request: Request, avoid: Avoid, seed: Int) -> Example? {
+pub fn find(request: Request, recent: Recent, seed: Int) -> Example? {
   claim if result is some(example) { example.target == request.belief and example.edge is none }
   claim if result is some(example) {
-    example.question.kind == request.form.kind and avoid.allows(example.question)
+    example.question.kind == request.form.kind and recent.allows(example.question)
   }
 
   claim if result is some(example) {
@@ -55,7 +46,7 @@ pub fn find(request: Request, avoid: Avoid, seed: Int) -> Example? {
 
   terms = Terms.shuffled(seed, [:plus, :minus], [:plus, :minus])
   for digits in request.least_digits..=request.form.terms * most_digits_in_a_term {
-    found = terms.first_sum(request.form.terms, digits, sum => fits(request, sum, avoid))
+    found = terms.first_sum(request.form.terms, digits, sum => fits(request, sum, recent))
     if found is some(sum) {
       return Example.of(Question { kind: request.form.kind, sum }, request.belief)
     }
@@ -64,16 +55,16 @@ pub fn find(request: Request, avoid: Avoid, seed: Int) -> Example? {
   none
 }
 
-fn fits(request: Request, sum: Sum, avoid: Avoid) -> Bool {
+fn fits(request: Request, sum: Sum, recent: Recent) -> Bool {
   example = Example.of(Question { kind: request.form.kind, sum }, request.belief) else return false
-  avoid.allows(example.question)
+  recent.allows(example.question)
     and has_form(example, request.form)
     and is_fair(example, tests_a_tie: request.form == :tie_going_up)
 }
 
 // The same, for one of an edge's three questions. It may be aimed at any belief.
-pub fn find_at_edge(edge: Edge, stage: Stage, avoid: Avoid, seed: Int) -> Example? {
-  claim if result is some(example) { is_wanted_at_edge(example, edge, stage, avoid) }
+pub fn find_at_edge(edge: Edge, stage: Stage, recent: Recent, seed: Int) -> Example? {
+  claim if result is some(example) { is_wanted_at_edge(example, edge, stage, recent) }
 
   // Leaving out the operations that the edge can't have only saves time.
   terms = match edge {
@@ -85,30 +76,30 @@ pub fn find_at_edge(edge: Edge, stage: Stage, avoid: Avoid, seed: Int) -> Exampl
   for digits in 2..=3 * most_digits_in_a_term {
     for count in 2..=3 {
       found =
-        terms.first_sum(count, digits, sum => edge_example(edge, stage, sum, avoid) is not none)
-      if found is some(sum) { return edge_example(edge, stage, sum, avoid) }
+        terms.first_sum(count, digits, sum => edge_example(edge, stage, sum, recent) is not none)
+      if found is some(sum) { return edge_example(edge, stage, sum, recent) }
     }
   }
 
   none
 }
 
-spec fn is_wanted_at_edge(example: Example, edge: Edge, stage: Stage, avoid: Avoid) -> Bool {
+spec fn is_wanted_at_edge(example: Example, edge: Edge, stage: Stage, recent: Recent) -> Bool {
   example.edge == some(edge)
     and edge.stage_of(example.question) == some(stage)
-    and avoid.allows(example.question)
+    and recent.allows(example.question)
 }
 
 // An edge question is aimed at the first of these that it exposes. Rounding at the end leads, since
 // what a middle result loses is the lesson of most edges.
 const edge_targets: List<Belief> = [:round_at_end, :even_spacing, :chopping, :ties_up]
 
-fn edge_example(edge: Edge, stage: Stage, sum: Sum, avoid: Avoid) -> Example? {
-  claim if result is some(example) { is_wanted_at_edge(example, edge, stage, avoid) }
+fn edge_example(edge: Edge, stage: Stage, sum: Sum, recent: Recent) -> Example? {
+  claim if result is some(example) { is_wanted_at_edge(example, edge, stage, recent) }
 
   question = Question { kind: edge.kind_at(stage), sum }
   if edge.stage_of(question) != some(stage) or multiplies_by_one(sum) { return none }
-  if not avoid.allows(question) { return none }
+  if not recent.allows(question) { return none }
   form: Form = if question.kind == :order { :better_order } else { :two_steps }
   for target in edge_targets {
     example = Example.of(question, target, edge: edge) else continue

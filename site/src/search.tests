@@ -6,7 +6,7 @@ fn size(example: Example) -> Int {
 }
 
 fn must_find(request: Request, avoid: List<Sum>, seed: Int) -> Example {
-  find(request, Avoid { in_any_order: avoid }, seed) else panic("no example was found")
+  find(request, Recent { asked: avoid }, seed) else panic("no example was found")
 }
 
 test "the smallest tie that goes down is 9 + 8, whatever the seed" (seed: Int) {
@@ -23,7 +23,7 @@ test "each belief is exposed at the smallest size that it can be" {
       if belief is :ties_up | :chopping { :equal_orders } else { :better_order },
     ]
     forms.map(
-      form => find(Request { belief, form, least_digits: 2 }, Avoid {}, 1).map(it => size(it))
+      form => find(Request { belief, form, least_digits: 2 }, Recent {}, 1).map(it => size(it))
     )
   })
 
@@ -103,8 +103,7 @@ test "each edge question has more examples than can be repeats, and they're all 
   (edge, stage) = (each(Edge.all), each(0..edges.stage_count))
   var found = List<Sum>()
   for seed in 0..=(if edge == :cancellation { 30 } else { 40 }) {
-    example =
-      find_at_edge(edge, stage, Avoid { in_any_order: found }, seed) else panic("it ran out")
+    example = find_at_edge(edge, stage, Recent { asked: found }, seed) else panic("it ran out")
     sum = example.question.sum
     expect not found.has(sum) and not found.has(sum.reordered())
     found.push(sum)
