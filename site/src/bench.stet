@@ -2,7 +2,8 @@
 import ./beliefs { Belief }
 import ./format { Tiny }
 import ./repeats { Recent }
-import ./search { Request }
+import ./requests { Form, Request }
+import ./search
 import ./sums { Step, Sum }
 
 const one = Tiny { code: 8 }
@@ -22,13 +23,9 @@ pub fn toggle_second_step() {
 
 // Replaces the sum with another that exposes the belief.
 pub fn find_example() {
-  form: search.Form = if @sum.second is none and @belief != :round_at_end {
-    :one_step
-  } else {
-    :two_steps
-  }
+  form: Form = if @sum.second is none and @belief != :round_at_end { :one_step } else { :two_steps }
 
-  request = Request { belief: @belief, form, least_digits: 4 }
+  request = Request.plain(@belief, form, least_digits: 4)
   found = search.find(request, Recent { asked: [@sum] }, Random.below(1_000_000_000))
   @sum = found?.question.sum else panic("every belief has many examples")
 }

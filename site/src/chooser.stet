@@ -4,6 +4,7 @@ import ./beliefs { Belief }
 import ./coach { Attempt }
 import ./questions { Example }
 import ./repeats { Recent }
+import ./requests { Request }
 import ./search
 import ./second_round
 import ./ties
@@ -25,15 +26,14 @@ pub fn next_example(attempts: [Attempt], seed: Int) -> Example {
 
   prove is_well_aimed(aim.belief, attempts)
 
-  recent = Recent.after(attempts)
-
   // The aim is only a belief that's ruled out if they all are.
-  if aim.is_cleared() and second_round.focus(attempts) is some(open) {
-    return search.find_at_edge(open.edge, open.streak, recent, seed)
-      else panic("every edge question has more examples than repeats")
+  request: Request = if aim.is_cleared() and second_round.focus(attempts) is some(open) {
+    :at_edge(open.edge, open.streak)
+  } else {
+    aim.request()
   }
 
-  search.find(aim.request(), recent, seed)
+  search.find(request, Recent.after(attempts), seed)
     else panic("every request has more examples than repeats")
 }
 

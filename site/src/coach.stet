@@ -2,7 +2,7 @@
 import json { Json }
 import ./beliefs { Belief }
 import ./questions { Answer, Diagnosis, Example }
-import ./search { Form, Request }
+import ./requests { Form, Request }
 
 // A belief is ruled out by this many right answers in a row, to examples that were aimed at it.
 pub const streak_to_clear = 3
@@ -205,13 +205,10 @@ pub fn focus(all: [Standing]) -> Standing {
 
 // After a mistake comes the simplest example there is. Each right answer then earns a longer one.
 pub fn Standing.request(self) -> Request {
-  claim result.belief == @belief
+  claim result is :plain(belief, _, _) and belief == @belief
 
-  Request {
-    belief: @belief,
-    form: form_for(@belief, @streak % streak_to_clear),
-    least_digits: if @streak == 0 { 2 } else { min(3 + @streak, 5) },
-  }
+  least_digits = if @streak == 0 { 2 } else { min(3 + @streak, 5) }
+  :plain(@belief, form_for(@belief, @streak % streak_to_clear), least_digits)
 }
 
 // Not every form can expose every belief. One step can't be rounded late, and whoever breaks ties

@@ -75,14 +75,18 @@ test "a slip that fits no belief raises no suspicion" {
 
 test "each right answer earns a longer example, and a mistake goes back to the shortest" {
   var drill = Drill()
-  var asked = List<(Form, Int)>()
+  var asked = List<Request>()
   for method in [Method.mistaken(:ties_up), :right, :right, :mistaken(:ties_up)] {
     play(edit drill, method)
-    request = standing(:ties_up, drill.attempts).request()
-    asked.push((request.form, request.least_digits))
+    asked.push(standing(:ties_up, drill.attempts).request())
   }
 
-  expect asked == [(:one_step, 2), (:two_steps, 4), (:equal_orders, 5), (:one_step, 2)]
+  expect asked == [
+    :plain(:ties_up, :one_step, 2),
+    :plain(:ties_up, :two_steps, 4),
+    :plain(:ties_up, :equal_orders, 5),
+    :plain(:ties_up, :one_step, 2),
+  ]
 }
 
 test "a belief that was ruled out can come back" {
@@ -104,6 +108,6 @@ test "practice goes round all four beliefs, and never asks for more than five di
   expect plain.size == 36
   for round in plain.chunks(4) { expect round.map(it => it.example.target) == Belief.all }
 
-  // "every request has more examples…" relies on this.
-  expect drill.standings().all(it => it.request().least_digits == 5)
+  // "every request has more examples…", in repeats.tests, relies on this.
+  expect drill.standings().all(it => it.request() is :plain(_, _, 5))
 }

@@ -6,7 +6,8 @@ import ./format { Eighths, Tiny }
 import ./numbers { Number }
 import ./questions { Answer, Example, Kind, Question }
 import ./repeats { Recent }
-import ./search { Request }
+import ./requests { Request }
+import ./search
 import ./sums { Operator, Step, Sum }
 
 pub fn point(text: Str) -> Eighths {
@@ -53,7 +54,7 @@ pub fn example(kind: Kind, text: Str, target: Belief, edge: Edge? = none) -> Exa
 // An example of each form that the coach asks for, with at least this many digits.
 pub fn examples(least_digits: Int, seed: Int) -> List<Example> {
   Belief.all.flat_map(belief => List.filled_by(coach.streak_to_clear, stage => {
-    request = Request { belief, form: coach.form_for(belief, stage), least_digits }
+    request = Request.plain(belief, coach.form_for(belief, stage), least_digits)
     search.find(request, Recent {}, seed + stage) else panic("there's no such example")
   }))
 }
@@ -61,7 +62,7 @@ pub fn examples(least_digits: Int, seed: Int) -> List<Example> {
 // The second round's nine questions, in order.
 pub fn edge_examples(seed: Int) -> List<Example> {
   Edge.all.flat_map(edge => List.filled_by(edges.stage_count, stage => {
-    search.find_at_edge(edge, stage, Recent {}, seed) else panic("there's no such example")
+    search.find(:at_edge(edge, stage), Recent {}, seed) else panic("there's no such example")
   }))
 }
 

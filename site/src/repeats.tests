@@ -2,6 +2,7 @@ import ./beliefs { Belief, Method }
 import ./drill { Drill, after_right_answers, ask, miss, play, streaks }
 import ./edges { Edge }
 import ./helpers { written_sums }
+import ./requests { Request }
 import ./search
 
 // Turns "(2 + 0.125) − 2" into "(0.125 + 2) − 2". One that starts with − is left as it is.
@@ -93,23 +94,45 @@ test "someone who keeps missing one of an edge's questions always gets another, 
   }
 }
 
-// A larger `least_digits` only leaves fewer examples, so this covers every request of the coach's.
-// None of those found is another reordered, so a recent question can only rule out one of them, and
-// another for each sum that it showed, exchanged.
-test "every request has more examples than can be repeats" {
-  set_time_limit(120s)
-  most_repeats = same_sum_wait + 2 * exchanged_sum_wait
-  for belief in Belief.all {
-    for stage in 0..coach.streak_to_clear {
-      form = coach.form_for(belief, stage)
-      var found = List<Sum>()
-      for seed in 0..=most_repeats {
-        request = search.Request { belief, form, least_digits: 5 }
-        example = search.find(request, Recent { asked: found }, seed)
-        if example is some(fresh) { found.push(fresh.question.sum) }
-      }
+// The most sums that the two rules can leave out, of any that aren't each other reordered. A recent
+// question rules out one by the first rule, and by the second, one for each sum that it showed.
+// At cancellation only one of those counts, since the other order starts with − and can't be
+// exchanged.
+fn most_repeats(request: Request) -> Int {
+  exchangeable = if request is :at_edge(:cancellation, _) { 1 } else { 2 }
+  same_sum_wait + exchangeable * exchanged_sum_wait
+}
 
-      expect Set.of(found).size == most_repeats + 1
-    }
+// Searches once more than there can be repeats, each time leaving out all that it has found.
+pub fn outlast_repeats(request: Request) -> List<Example> {
+  var found = List<Example>()
+  for seed in 0..=most_repeats(request) {
+    recent = Recent { asked: found.map(it => it.question.sum) }
+    found.push(search.find(request, recent, seed) else panic("it ran out"))
+  }
+
+  found
+}
+
+// A larger `least_digits` only leaves fewer examples, and the coach never asks for more than 5.
+fn every_request() -> List<Request> {
+  plain = Belief.all.flat_map(belief => List.filled_by(coach.streak_to_clear, stage => {
+    Request.plain(belief, coach.form_for(belief, stage), least_digits: 5)
+  }))
+
+  at_edges = Edge.all.flat_map(edge => {
+    List.filled_by(edges.stage_count, stage => Request.at_edge(edge, stage))
+  })
+
+  plain + at_edges
+}
+
+test "every request has more examples than can be repeats, in either round" {
+  set_time_limit(240s)
+  request = each(every_request())
+  found = outlast_repeats(request).map(it => it.question.sum)
+  expect found.size > most_repeats(request)
+  for index, sum in found {
+    expect not found[..index].has(sum) and not found[..index].has(sum.reordered())
   }
 }

@@ -1,16 +1,21 @@
+import ./beliefs { Belief, Method }
+import ./edges { Edge }
 import ./helpers { edge_examples, examples }
+import ./repeats { outlast_repeats }
+import ./requests { Form }
+import ./rounding
 import ./viewport { Viewport }
 
 fn size(example: Example) -> Int {
   example.question.sum.text().bytes.count(byte => byte.is_digit())
 }
 
-fn must_find(request: Request, avoid: List<Sum>, seed: Int) -> Example {
-  find(request, Recent { asked: avoid }, seed) else panic("no example was found")
+fn must_find(request: Request, asked: List<Sum>, seed: Int) -> Example {
+  find(request, Recent { asked }, seed) else panic("no example was found")
 }
 
 test "the smallest tie that goes down is 9 + 8, whatever the seed" (seed: Int) {
-  request = Request { belief: :ties_up, form: :one_step, least_digits: 2 }
+  request = Request.plain(:ties_up, :one_step, least_digits: 2)
   expect must_find(request, [], seed).question.sum.text() == "9 + 8"
 }
 
@@ -22,23 +27,20 @@ test "each belief is exposed at the smallest size that it can be" {
       :two_steps,
       if belief is :ties_up | :chopping { :equal_orders } else { :better_order },
     ]
-    forms.map(
-      form => find(Request { belief, form, least_digits: 2 }, Recent {}, 1).map(it => size(it))
-    )
+    forms.map(form => find(:plain(belief, form, least_digits: 2), Recent {}, 1).map(it => size(it)))
   })
 
   expect smallest == [[2, 3, 4], [3, 4, 4], [none, 4, 4], [3, 4, 4]]
 }
 
 test "when the smallest examples have been used, the search moves up one size" {
-  request = Request { belief: :ties_up, form: :one_step, least_digits: 2 }
+  request = Request.plain(:ties_up, :one_step, least_digits: 2)
   first = must_find(request, [], 7)
   expect size(must_find(request, [first.question.sum], 7)) == 3
 }
 
 test "a request for more digits gets that many, in the form that it names" {
-  example =
-    must_find(Request { belief: :even_spacing, form: :better_order, least_digits: 5 }, [], 3)
+  example = must_find(Request.plain(:even_spacing, :better_order, least_digits: 5), [], 3)
   expect size(example) == 5 and example.question.kind == :order
   expect example.answer_by(:right) != :choice(:neither)
 }
@@ -46,11 +48,7 @@ test "a request for more digits gets that many, in the form that it names" {
 test "seeds give different examples, and no plain step for chopping has a tie" {
   var seen = Set<Text>()
   for seed in 0..20 {
-    sum = must_find(
-      Request { belief: :chopping, form: :one_step, least_digits: 2 },
-      [],
-      seed,
-    ).question.sum
+    sum = must_find(Request.plain(:chopping, :one_step, least_digits: 2), [], seed).question.sum
     seen.add(sum.text())
     expect rounding.position(sum.true_total()) == :nearer_above
   }
@@ -60,7 +58,7 @@ test "seeds give different examples, and no plain step for chopping has a tie" {
 
 // Each working that the page could draw for the example, or take an answer from.
 fn workings(example: Example) -> List<sums.Working> {
-  methods = beliefs.Method.all()
+  methods = Method.all()
   var all = methods.map(method => example.working(method))
   if example.question.kind == :order {
     all.append(methods.map(method => example.reordered_working(method)))
@@ -82,7 +80,7 @@ test "the line opens on every step of every working, with its answer's gap wide 
 }
 
 test "when neither order is closer, that's because they give the same result" (seed: u8) {
-  request = Request { belief: :ties_up, form: :equal_orders, least_digits: 2 + seed % 5 }
+  request = Request.plain(:ties_up, :equal_orders, least_digits: 2 + seed % 5)
   example = must_find(request, [], seed)
   expect example.working(:right).result() == example.reordered_working(:right).result()
 }
@@ -95,19 +93,11 @@ test "each of the nine edge questions is found at the smallest size that it can 
     == "result result order result result order result result result"
 }
 
-// None of those found is another reordered. So each of the last twenty questions rules out one of
-// them at most, and each of the last ten another for each sum that it showed, which makes 40. For
-// cancellation it's 30, since the other order of such a sum starts with −, and can't be exchanged.
-test "each edge question has more examples than can be repeats, and they're all fair" {
+test "an edge's examples are all fair, even those that only come once the smallest are repeats" {
   set_time_limit(240s)
   (edge, stage) = (each(Edge.all), each(0..edges.stage_count))
-  var found = List<Sum>()
-  for seed in 0..=(if edge == :cancellation { 30 } else { 40 }) {
-    example = find_at_edge(edge, stage, Recent { asked: found }, seed) else panic("it ran out")
+  for example in outlast_repeats(:at_edge(edge, stage)) {
     sum = example.question.sum
-    expect not found.has(sum) and not found.has(sum.reordered())
-    found.push(sum)
-
     home = Viewport.around(example.landmarks())
     points = workings(example).flat_map(working => working.points())
     expect points.all(point => home.has(point))
