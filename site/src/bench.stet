@@ -1,12 +1,11 @@
 // What's on the workbench: a sum, and the belief that it's being compared with.
 import ./beliefs { Belief }
-import ./format { Tiny }
+import ./format { Tiny, one }
 import ./repeats { Recent }
 import ./requests { Form, Request }
 import ./search
 import ./sums { Step, Sum }
 
-const one = Tiny { code: 8 }
 const sixteen = Tiny { code: 40 }
 const add_one = Step { operator: :plus, operand: one }
 

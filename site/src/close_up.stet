@@ -1,5 +1,5 @@
 // A magnified view of each rounding in a sum: the exact result, between its two neighbors.
-import ./numbers { Number, largest }
+import ./numbers { Number, largest_in_parts }
 import ./numerals
 import ./rounding
 import ./sums { Hop, Working }
@@ -12,7 +12,7 @@ const middle = (left + right) / 2.0
 const axis = 44.0
 
 // ∞ is drawn where 128 would be, so that 124 is halfway to it.
-const next_power = 128 * numbers.one
+const next_power = 128 * numbers.one_in_parts
 
 // `working` has to be the right method's, since that's what the words explain.
 pub view CloseUps(working: Working, name: Str = "") {
@@ -45,8 +45,8 @@ view Neighbors(exact: Number) {
 }
 
 view Between(exact: Int) {
-  lower = rounding.down(min(exact, largest))
-  upper: Number = if exact > largest { :infinity } else { rounding.up(exact).number() }
+  lower = rounding.down(min(exact, largest_in_parts))
+  upper: Number = if exact > largest_in_parts { :infinity } else { rounding.up(exact).number() }
   end = if upper is :finite(parts) { parts } else { next_power }
   x = left + (right - left) * F64(exact - lower.parts()) / F64(end - lower.parts())
   goes_up = rounding.stored(exact) == upper
@@ -93,6 +93,10 @@ view Binary(exact: Number) {
   <p class="faint binary">
     "In binary it's "
     <span class="mono">{kept}<mark>{rest}</mark></span>
-    if parts < numbers.one { ", and only three places fit." } else { ", and only four bits fit." }
+    if parts < numbers.one_in_parts {
+      ", and only three places fit."
+    } else {
+      ", and only four bits fit."
+    }
   </p>
 }

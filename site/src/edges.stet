@@ -1,6 +1,6 @@
 // The three edges of the format that the second round drills, and the questions that each one has.
 import json { Json }
-import ./numbers { Number, largest, one }
+import ./numbers { Number, largest_in_parts, one_in_parts }
 import ./paper
 import ./questions { Kind, Question }
 import ./sums { Sum }
@@ -45,8 +45,8 @@ pub fn Edge.stage_of(self, question: Question) -> Stage? {
 
   match (self, stored) {
     (:overflow, :infinity) => 0
-    (:overflow, :finite(kept)) if kept == largest and total > largest => 1
-    (:underflow, :finite(kept)) if 0 < kept < one and kept != total => 0
+    (:overflow, :finite(kept)) if kept == largest_in_parts and total > largest_in_parts => 1
+    (:underflow, :finite(kept)) if 0 < kept < one_in_parts and kept != total => 0
     (:underflow, :finite(0)) if total > 0 => 1
     (:cancellation, :finite(0)) if total > 0 => if sum.first.operator == :plus { 0 } else { 1 }
     (:cancellation, :finite(kept)) if total > 0 and kept >= 2 * total => 2

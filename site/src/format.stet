@@ -6,13 +6,14 @@ import json { Json }
 import ./numbers { Number, OnLine }
 
 pub const value_count = 64
+pub const exponent_count = 8
 pub const values_per_exponent = 8
 
-// The largest value, 120, in eighths.
-pub const largest = 960
+// The largest value is 120.
+pub const largest_in_eighths = 960
 
 // An exact point on the line, which may fall between two values.
-pub type Eighths = Int where 0 <= it <= largest
+pub type Eighths = Int where 0 <= it <= largest_in_eighths
 
 // A value's six bits, read as an integer. Counting up the codes walks up the line.
 pub type Code = Int where 0 <= it < value_count
@@ -20,6 +21,8 @@ pub type Code = Int where 0 <= it < value_count
 // One of the format's values.
 pub data Tiny { code: Code }
 pub Tiny is Json
+
+pub const one = Tiny { code: 8 }
 
 pub fn Tiny.all() -> List<Tiny> { List.filled_by(value_count, code => Tiny { code }) }
 
@@ -36,6 +39,13 @@ pub fn Tiny.flipped(self, place: Int) -> Tiny { Tiny { code: @code ^ (1 << place
 // The fraction with its hidden leading bit, which a subnormal doesn't have.
 pub fn Tiny.significand(self) -> Int {
   if @exponent() == 0 { @fraction() } else { values_per_exponent + @fraction() }
+}
+
+// The power of two that the significand is multiplied by. The subnormals share the next exponent's.
+pub fn Tiny.power(self) -> Int {
+  claim result * @significand() == @eighths()
+
+  1 << max(@exponent() - 1, 0)
 }
 
 pub fn Tiny.eighths(self) -> Eighths {
@@ -72,12 +82,14 @@ table exponent_at(point: Eighths) -> Int {
 
 // The width of the gap that a point is in, or that starts there.
 pub fn gap_at(point: Eighths) -> Int {
-  claim if point < largest {
+  claim if point < largest_in_eighths {
     result == above(point + 1).eighths() - below(point).eighths()
   }
 
   // There's no gap above the last value, so it takes the one below.
-  claim if point == largest { result == largest - below(largest - 1).eighths() }
+  claim if point == largest_in_eighths {
+    result == largest_in_eighths - below(largest_in_eighths - 1).eighths()
+  }
 
   gap_for(exponent_at(point))
 }

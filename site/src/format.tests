@@ -7,11 +7,11 @@ test "the values are those of a float with three exponent bits and three fractio
   }
 
   expect Tiny.all().size == 64
-  expect Tiny { code: 63 }.eighths() == largest
+  expect Tiny { code: 63 }.eighths() == largest_in_eighths
 }
 
 test "a point between two values is in a gap as wide as they are apart" {
-  for point in 0..largest {
+  for point in 0..largest_in_eighths {
     expect gap_at(point) == above(point + 1).eighths() - below(point).eighths()
     expect is_value(point) == Tiny.all().any(tiny => tiny.eighths() == point)
   }

@@ -1,6 +1,6 @@
 // A tour of the format: flip its bits, or pick any of its values, and see where that is on the
 // line.
-import ./format { Tiny, values_per_exponent }
+import ./format { Tiny, exponent_count }
 import ./number_line { NumberLine }
 import ./numerals { decimal }
 import ./picks { Pick }
@@ -66,7 +66,7 @@ view Field(name: Str, highest: Int) {
 view Formula(tiny: Tiny) {
   // The significand counts in eighths too, so it's written just as a point on the line is.
   <p class="formula mono" role="status">
-    <span class="power">{format.gap_for(tiny.exponent())}</span>
+    <span class="power">{tiny.power()}</span>
     " × "
     <span class="significand">{decimal(tiny.significand())}</span>
     " = "
@@ -83,7 +83,7 @@ view Formula(tiny: Tiny) {
 
 view EveryValue() {
   <div class="stretches">
-    for exponent in 0..values_per_exponent {
+    for exponent in 0..exponent_count {
       gap = decimal(format.gap_for(exponent))
       <div class="stretch" role="group" aria-label="Exponent {exponent}">
         <span class="faint">

@@ -1,6 +1,6 @@
 // Draws a working as a staircase. Each step runs level to its exact result, and then drops to what
 // was kept, so any slant is rounding.
-import ./line_parts { Flag }
+import ./line_parts { Flag, caption_room }
 import ./numbers { parts_per_eighth }
 import ./routes { Route }
 import ./sums { Hop }
@@ -45,5 +45,5 @@ view Stair(scale: Scale, hop: Hop, y: F64) {
 pub view TrueTotal(scale: Scale, total: Int, axis: F64) {
   x = scale.x_at(min(F64(total) / F64(parts_per_eighth), F64(break_point)))
 
-  <line class="true-total" x1={x} x2={x} y1="22" y2={axis}/>
+  <line class="true-total" x1={x} x2={x} y1={caption_room} y2={axis}/>
 }

@@ -4,37 +4,47 @@ import ./numbers { Number }
 import ./numerals { decimal }
 import ./viewport { Scale, Viewport, break_point, character_width, infinity_point }
 
+// The room at the top for each band's caption. Everything else is drawn below it.
+pub const caption_room = 22.0
+
 // A band for each stretch that has one gap. The subnormals share theirs with the next exponent.
 pub view Bands(scale: Scale, axis: F64) {
-  for exponent in 1..format.values_per_exponent {
+  for exponent in 1..format.exponent_count {
     gap = format.gap_for(exponent)
     left = max(scale.x(if exponent == 1 { 0 } else { 8 * gap }), 0.0)
-    right = min(scale.x(min(16 * gap, format.largest)), scale.width)
+    right = min(scale.x(min(16 * gap, format.largest_in_eighths)), scale.width)
     if right <= left { continue }
     caption = "gap {decimal(gap)}"
     <rect
       class="band"
       class.shaded={exponent % 2 == 1}
       x={left}
-      y="22"
+      y={caption_room}
       width={right - left}
-      height={axis - 22.0}
+      height={axis - caption_room}
     />
     if right - left > F64(caption.size) * character_width + 8.0 {
-      <path class="bracket" d="M {left + 2.0} 22 v -4 H {right - 2.0} v 4"/>
+      <path class="bracket" d="M {left + 2.0} {caption_room} v -4 H {right - 2.0} v 4"/>
       <text class="gap" x={(left + right) / 2.0} y="13">{caption}</text>
     }
   }
 }
 
 pub view Ticks(scale: Scale, axis: F64) {
-  <line class="axis" x1={scale.x(0)} x2={scale.x(format.largest)} y1={axis} y2={axis}/>
+  <line class="axis" x1={scale.x(0)} x2={scale.x(format.largest_in_eighths)} y1={axis} y2={axis}/>
   for tiny in scale.values() key tiny.code {
     x = scale.x(tiny.eighths())
 
     // Dots shrink where the values crowd together.
     room = scale.x(tiny.eighths() + format.gap_at(tiny.eighths())) - x
-    <line class="tick" x1={x} x2={x} y1="22" y2={axis} stroke-width={min(room / 3.0, 1.0)}/>
+    <line
+      class="tick"
+      x1={x}
+      x2={x}
+      y1={caption_room}
+      y2={axis}
+      stroke-width={min(room / 3.0, 1.0)}
+    />
     <circle
       class="dot"
       class.even={tiny.is_even()}
@@ -50,12 +60,13 @@ pub view Ticks(scale: Scale, axis: F64) {
 
 // ∞ has no bits, so it gets a bar where a value has an even or an odd dot.
 pub view PastTheEnd(scale: Scale, axis: F64) {
-  (end, cut, x) = (scale.x(format.largest), scale.x(break_point), scale.x(infinity_point))
+  (end, cut, x) =
+    (scale.x(format.largest_in_eighths), scale.x(break_point), scale.x(infinity_point))
 
   <g class="past-the-end">
     <line class="stub" x1={end + 4.5} x2={cut} y1={axis} y2={axis}/>
     <path d="M {cut - 2.0} {axis + 6.0} l 4 -12 m 4 0 l -4 12"/>
-    <line class="tick" x1={x} x2={x} y1="22" y2={axis}/>
+    <line class="tick" x1={x} x2={x} y1={caption_room} y2={axis}/>
     <line class="bar" x1={x} x2={x} y1={axis - 5.0} y2={axis + 5.0}/>
     if scale.has_room(x, "∞") { <text class="label" x={x} y={axis + 23.0}>"∞"</text> }
   </g>

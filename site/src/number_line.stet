@@ -4,7 +4,7 @@ import extra/gestures
 import extra/zoomable/buttons
 import ./format
 import ./lanes { Lane, TrueTotal, lane_height }
-import ./line_parts { Bands, Overview, PastTheEnd, Pin, Ticks, Yours, yours_height }
+import ./line_parts { Bands, Overview, PastTheEnd, Pin, Ticks, Yours, caption_room, yours_height }
 import ./numbers { Number }
 import ./numerals { decimal }
 import ./picks { Pick }
@@ -13,7 +13,6 @@ import ./viewport { Scale, Viewport, place }
 
 const flight_ms = 550.0
 const label_room = 30.0
-const caption_room = 22.0
 
 // The line starts out whole, and flies in to `home`. It flies back there when it's answered. Only
 // one can be on the page at a time, and the element whose id is "subject" says what it's showing.
@@ -133,7 +132,7 @@ pub view NumberLine(
       aria-label="Number line"
       aria-describedby="subject"
       aria-valuemin={if can_pick { some("0") } else { none }}
-      aria-valuemax={if can_pick { some(decimal(format.largest)) } else { none }}
+      aria-valuemax={if can_pick { some(decimal(format.largest_in_eighths)) } else { none }}
       aria-valuenow={
         if picked is some(:value(tiny)) { some(decimal(tiny.eighths())) } else { none }
       }

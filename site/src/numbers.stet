@@ -6,11 +6,11 @@ import ./format { Eighths, Tiny }
 import ./numerals
 
 pub const parts_per_eighth = 64
-pub const one = 8 * parts_per_eighth
-pub const largest = 120 * one
+pub const one_in_parts = 8 * parts_per_eighth
+pub const largest_in_parts = 120 * one_in_parts
 
 // An exact point on the line, in parts.
-pub type OnLine = Int where 0 <= it <= largest
+pub type OnLine = Int where 0 <= it <= largest_in_parts
 
 pub type Number = finite(parts: Int) | infinity
 
@@ -21,7 +21,7 @@ pub fn Number.is_above(self, other: Number) -> Bool {
   if self is :finite(high) { high > low } else { true }
 }
 
-pub fn Number.is_past_the_end(self) -> Bool { @is_above(:finite(largest)) }
+pub fn Number.is_past_the_end(self) -> Bool { @is_above(:finite(largest_in_parts)) }
 
 pub fn Number.distance_to(self, parts: Int) -> Number {
   if self is :finite(own) { :finite((own - parts).abs()) } else { :infinity }
@@ -29,7 +29,7 @@ pub fn Number.distance_to(self, parts: Int) -> Number {
 
 // The nearest point that's on the line.
 pub fn Number.nearest_point(self) -> OnLine {
-  if self is :finite(parts) { parts.clamp(0, largest) } else { largest }
+  if self is :finite(parts) { parts.clamp(0, largest_in_parts) } else { largest_in_parts }
 }
 
 // The width in eighths of the gap that it's in. Past the end, that's the last gap.

@@ -1,11 +1,14 @@
 // How numbers are written. All of it starts from integers, so no digit is ever dropped.
 import ./format { Tiny }
-import ./numbers { one, parts_per_eighth }
+import ./numbers { one_in_parts, parts_per_eighth }
 
 // A part is 0.001953125, so nine places are always enough.
-const most_places = 9
+const most_decimal_places = 9
 const billionths_per_part = 1_953_125
 const billion = 1_000_000_000
+
+// A part is 0.000000001 in binary.
+const binary_places = 9
 
 // A line never breaks at this, so it keeps a whole part with its fraction.
 const no_break_space = "\u{a0}"
@@ -21,7 +24,7 @@ pub fn decimal_of_parts(parts: Int) -> Text {
   claim reads_as(result, parts)
 
   sign = if parts < 0 { "−" } else { "" }
-  (whole, rest) = (parts.abs() / one, parts.abs() % one)
+  (whole, rest) = (parts.abs() / one_in_parts, parts.abs() % one_in_parts)
   if rest == 0 { return "{sign}{whole}" }
   "{sign}{whole}.{decimal_places(rest * billionths_per_part)}"
 }
@@ -60,7 +63,7 @@ fn decimal_places(in_billionths: Int) -> Text {
   claim result.size <= 9
   claim digits_value(result) is some(read) and 10.power(9 - result.size) * read == in_billionths
 
-  var digits = in_billionths, places = most_places
+  var digits = in_billionths, places = most_decimal_places
   while digits % 10 == 0 {
     invariant 1 <= places <= 9 and 0 < digits < 10.power(places)
     invariant 10.power(9 - places) * digits == in_billionths
@@ -130,8 +133,8 @@ pub fn bits(tiny: Tiny) -> Text {
 pub fn binary_cut(parts: Int) -> (Text, Text) {
   require parts >= 0
 
-  whole = (parts / one).to_radix(2)
-  var digits = "{whole}.{(parts % one).to_radix(2, width: most_places)}"
+  whole = (parts / one_in_parts).to_radix(2)
+  var digits = "{whole}.{(parts % one_in_parts).to_radix(2, width: binary_places)}"
   cut = if whole.size >= 4 { 4 } else { 5 }  // The binary point takes up a place.
   while digits.size > cut and digits.size > whole.size and not digits.ends_with("1") {
     digits.truncate(digits.size - 1)

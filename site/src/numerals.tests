@@ -1,7 +1,7 @@
 import ./format
 
 test "every point on the line reads back as exactly itself" {
-  for point in 0..=format.largest {
+  for point in 0..=format.largest_in_eighths {
     text = decimal(point)
 
     // An F64 holds eighths exactly, so this comparison has no error in it.
@@ -11,7 +11,7 @@ test "every point on the line reads back as exactly itself" {
 }
 
 test "every fraction that a product can have reads back as exactly itself" {
-  for parts in 0..=3 * one {
+  for parts in 0..=3 * one_in_parts {
     text = decimal_of_parts(parts)
     expect text.to_float() == some(F64(parts) / 512.0)
     expect not (text.has('.') and text.ends_with("0"))
@@ -27,7 +27,7 @@ expect decimal(964) == "120.5"
 expect decimal_of_parts(1) == "0.001953125"
 expect decimal_of_parts(96) == "0.1875"
 expect decimal_of_parts(-520) == "−1.015625"
-expect decimal_of_parts(120 * 120 * 120 * one) == "1728000"
+expect decimal_of_parts(120 * 120 * 120 * one_in_parts) == "1728000"
 expect numbers.Number.infinity.text() == "∞"
 expect bits(Tiny { code: 41 }) == "101 001"
 
@@ -48,15 +48,15 @@ test "every value's six bits are written in full" {
   }
 }
 
-expect binary_cut(19 * one) == ("1001", "1")
-expect binary_cut(100 * one) == ("1100", "100")
+expect binary_cut(19 * one_in_parts) == ("1001", "1")
+expect binary_cut(100 * one_in_parts) == ("1100", "100")
 expect binary_cut(76 * parts_per_eighth) == ("1001", ".1")
 expect binary_cut(27 * parts_per_eighth) == ("11.01", "1")
 expect binary_cut(96) == ("0.001", "1")
 
 // A step of the right working is never finer than a 64th, which is eight parts.
 test "the binary digits are exact, and those after the cut are just what doesn't fit" {
-  for parts in 0..124 * one by 8 {
+  for parts in 0..124 * one_in_parts by 8 {
     (kept, rest) = binary_cut(parts)
     digits = kept + rest
     (whole, places) = digits.cut('.')

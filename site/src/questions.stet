@@ -91,7 +91,7 @@ pub fn Question.answer_by(self, method: Method) -> Answer? {
 // No method ends on anything finer than an eighth, since no gap is.
 fn answer_for(ending: Number) -> Answer {
   proved require if ending is :finite(parts) {
-    0 <= parts <= numbers.largest and parts % numbers.parts_per_eighth == 0
+    0 <= parts <= numbers.largest_in_parts and parts % numbers.parts_per_eighth == 0
   }
 
   claim result.to_number() == some(ending)

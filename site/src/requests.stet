@@ -119,7 +119,7 @@ fn edge_example(sum: Sum, edge: Edge, stage: Stage) -> Example? {
 
 // That would only be a shorter sum in disguise.
 fn multiplies_by_one(sum: Sum) -> Bool {
-  times_one = Step { operator: :times, operand: format.below(8) }
+  times_one = Step { operator: :times, operand: format.one }
   sum.first == times_one
     or sum.second == some(times_one)
     or Step { ..sum.first, operand: sum.start } == times_one

@@ -1,11 +1,11 @@
 // The ways to turn an exact result, which is counted in parts, into something shorter. `stored` is
 // the right one.
 import ./format { Eighths, Tiny }
-import ./numbers { Number, OnLine, largest, parts_per_eighth }
+import ./numbers { Number, OnLine, largest_in_parts, parts_per_eighth }
 
 // Halfway from the last value to 128, where the next would be. That one would be even, so the tie
 // goes up.
-pub const overflow = 124 * numbers.one
+pub const overflow = 124 * numbers.one_in_parts
 
 pub fn stored(exact: Int) -> Number {
   require exact >= 0
@@ -13,7 +13,7 @@ pub fn stored(exact: Int) -> Number {
   claim if 120 * 512 < exact < 124 * 512 { result == :finite(120 * 512) }
   claim if exact <= 120 * 512 { result == nearest(exact).number() }
 
-  if exact >= overflow { :infinity } else { nearest(min(exact, largest)).number() }
+  if exact >= overflow { :infinity } else { nearest(min(exact, largest_in_parts)).number() }
 }
 
 // The largest value that isn't above the point.
@@ -100,7 +100,7 @@ pub fn evenly_spaced(exact: Int, landmark: Eighths) -> Int {
 
 pub proof fn ties_go_up_to_even(exact: OnLine) {
   claim if position(exact) == :halfway {
-    exact < largest and (nearest(exact).parts() > exact) == (up(exact).code % 2 == 0)
+    exact < largest_in_parts and (nearest(exact).parts() > exact) == (up(exact).code % 2 == 0)
   }
 }
 
@@ -113,10 +113,10 @@ pub proof fn half_up_stays_ahead(low: OnLine, high: OnLine) {
 // With the gap that's really there, assuming even spacing is just rounding rightly.
 pub proof fn own_gap_rounds_rightly(number: Number, landmark: Eighths) {
   claim if number is :finite(exact)
-      and 0 <= exact <= 120 * largest
+      and 0 <= exact <= 120 * largest_in_parts
       and number.gap() == format.gap_at(landmark) {
     spec spaced = evenly_spaced(exact, landmark)
-    if stored(exact) is :finite(kept) { spaced == kept } else { spaced > largest }
+    if stored(exact) is :finite(kept) { spaced == kept } else { spaced > largest_in_parts }
   }
 
   if number.gap() == format.gap_at(landmark) {

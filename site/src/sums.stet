@@ -2,7 +2,7 @@
 import json { Json }
 import ./beliefs { Belief, Method }
 import ./format { Eighths, Tiny }
-import ./numbers { Number, largest }
+import ./numbers { Number, largest_in_parts }
 import ./numerals { decimal }
 import ./paper
 import ./rounding
@@ -120,12 +120,12 @@ fn Sum.hop(self, from: Number, step: Step, method: Method, is_last: Bool) -> Hop
   exact = step.applied_to(parts)
   if exact < 0 { return none }
   kept: Number = match method {
-    :mistaken(:ties_up) if exact <= largest => rounding.half_up(exact).number()
-    :mistaken(:chopping) => rounding.down(min(exact, largest)).number()
+    :mistaken(:ties_up) if exact <= largest_in_parts => rounding.half_up(exact).number()
+    :mistaken(:chopping) => rounding.down(min(exact, largest_in_parts)).number()
     :mistaken(:round_at_end) if not is_last => :finite(exact)
     :mistaken(:even_spacing) => {
       spaced = rounding.evenly_spaced(exact, @largest_term())
-      if spaced > largest { :infinity } else { :finite(spaced) }
+      if spaced > largest_in_parts { :infinity } else { :finite(spaced) }
     }
     else => rounding.stored(exact)
   }

@@ -44,7 +44,7 @@ pub fn Viewport.whole() -> Viewport { Viewport(0.0, widest) }
 pub fn Viewport.around(landmarks: [Number]) -> Viewport {
   points = landmarks.map(it => it.nearest_point())
   lowest = rounding.down(points.min() else 0).code
-  highest = rounding.up(points.max() else numbers.largest).code
+  highest = rounding.up(points.max() else numbers.largest_in_parts).code
   from = Tiny { code: max(lowest - 1, 0).round_down(4) }.eighths()
   last = (highest + 1).round_up(4)
   to = if last < format.value_count { Int(Tiny { code: last }.eighths()) } else { infinity_point }
@@ -57,7 +57,7 @@ pub fn Viewport.can_zoom_out(self) -> Bool { @span < widest }
 pub fn Viewport.has(self, number: Number) -> Bool { @from <= place(number) <= @from + @span }
 
 pub fn Viewport.first_value(self) -> Tiny {
-  format.above(@from.ceil().to_int_clamped(0, format.largest))
+  format.above(@from.ceil().to_int_clamped(0, format.largest_in_eighths))
 }
 
 // Zooms in by `factor`, keeping the point `anchor` where it is.

@@ -94,7 +94,7 @@ pub fn reason(result: Number) -> Text {
     return "124 is exactly halfway to 128. The tie goes up, so it overflows to ∞."
   }
 
-  if exact > numbers.largest {
+  if exact > numbers.largest_in_parts {
     return "{number} is past 120 but short of 124, where overflow starts, so it rounds down."
   }
 

@@ -27,7 +27,7 @@ test "the summary names just the beliefs that were fallen for" {
 }
 
 test "the reason for rounding any point gives its numbers in full, and the way that it went" {
-  for exact in 0..=numbers.largest by 8 {
+  for exact in 0..=numbers.largest_in_parts by 8 {
     (lower, upper) = (rounding.down(exact).parts(), rounding.up(exact).parts())
     kept = rounding.nearest(exact).parts()
     words = reason(:finite(exact))
