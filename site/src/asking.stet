@@ -4,7 +4,7 @@ import ./explanation { Explanation }
 import ./format
 import ./number_line { NumberLine }
 import ./numerals { decimal }
-import ./picks { Pick }
+import ./picks { Pick, Pickable }
 import ./prompts { OrderPrompt, ResultPrompt }
 import ./questions { Answer, Example }
 import ./routes
@@ -17,7 +17,12 @@ pub view Asking(example: Example, given: Answer?, on.next) {
   var draft: Answer? = none
 
   live sum = example.question.sum
-  live picks_value = example.question.kind == :result and given is none
+  live pickable: Pickable = if example.question.kind == :result and given is none {
+    :values_and_infinity
+  } else {
+    :nothing
+  }
+
   live picked: Pick? = match (given, @draft) {
     (none, some(:number(point))) => Pick.value(format.below(point))
     (none, some(:infinity)) => Pick.infinity
@@ -55,7 +60,7 @@ pub view Asking(example: Example, given: Answer?, on.next) {
     <NumberLine
       home={@home}
       picked={@picked}
-      can_pick={@picks_value}
+      pickable={@pickable}
       routes={if given is some(answer) { routes.for_answer(example, answer) } else { [] }}
       true_total={if example.question.kind == :order { some(@sum.true_total()) } else { none }}
       is_answered={given is not none}

@@ -38,8 +38,7 @@ pub view FormatScreen() {
     <NumberLine
       home={Viewport.whole()}
       picked={Pick.value(@chosen)}
-      can_pick={true}
-      can_pick_infinity={false}
+      pickable={:values}
       on.pick={if value is :value(tiny) { @chosen = tiny }}
     />
     <EveryValue/>

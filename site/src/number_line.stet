@@ -7,7 +7,7 @@ import ./lanes { Lane, TrueTotal, lane_height }
 import ./line_parts { Bands, Overview, PastTheEnd, Pin, Ticks, Yours, caption_room, yours_height }
 import ./numbers { Number }
 import ./numerals { decimal }
-import ./picks { Pick }
+import ./picks { Pick, Pickable }
 import ./routes { Route }
 import ./viewport { Scale, Viewport, place }
 
@@ -19,14 +19,13 @@ const label_room = 30.0
 pub view NumberLine(
   home: Viewport,
   picked: Pick?,
-  can_pick: Bool,
+  pickable: Pickable,
   on.pick: Pick,
   on.confirm,
   routes: [Route] = [],
   true_total: Int? = none,
   is_answered: Bool = false,
   yours: Number? = none,
-  can_pick_infinity: Bool = true,
 ) {
   var shown = Viewport.whole()
   var goal = Viewport.whole()
@@ -37,11 +36,8 @@ pub view NumberLine(
   live axis = caption_room + F64(max(routes.size, 2)) * lane_height + 8.0
   live height = @axis + label_room + if yours is none { 0.0 } else { yours_height }
   live scale = Scale { viewport: @shown, width: @width }
-  live hovered = if can_pick and @hover_x is some(x) {
-    pickable_at(@scale, x, can_pick_infinity)
-  } else {
-    none
-  }
+  live can_pick = pickable != :nothing
+  live hovered = if @can_pick and @hover_x is some(x) { @scale.pick_at(x) } else { none }
 
   task measure {
     await page.watch_rect("#line", box => @width = box?.width else @width)
@@ -95,14 +91,13 @@ pub view NumberLine(
     @goal = @goal.zoomed(factor, anchor)
   }
 
-  fn pick_at(x: F64) {
-    if can_pick and pickable_at(@scale, x, can_pick_infinity) is some(pick) { on.pick(pick) }
+  fn try_pick(pick: Pick) {
+    if pickable.allows(pick) { on.pick(pick) }
   }
 
   fn step(by: Int) {
-    if can_pick {
-      pick = picked?.neighbor(by) else Pick.value(@goal.first_value())
-      if can_pick_infinity or pick != :infinity { on.pick(pick) }
+    if @can_pick {
+      try_pick(picked?.neighbor(by) else Pick.value(@goal.first_value()))
     } else {
       @goal = @goal.centered_on(@goal.middle() + F64(by) * @goal.span / 5.0)
     }
@@ -126,13 +121,13 @@ pub view NumberLine(
   <div class="number-line">
     <div
       id="line"
-      class.pickable={can_pick}
+      class.pickable={@can_pick}
       tabindex="0"
-      role={if can_pick { "slider" } else { "group" }}
+      role={if @can_pick { "slider" } else { "group" }}
       aria-label="Number line"
       aria-describedby="subject"
-      aria-valuemin={if can_pick { some("0") } else { none }}
-      aria-valuemax={if can_pick { some(decimal(format.largest_in_eighths)) } else { none }}
+      aria-valuemin={if @can_pick { some("0") } else { none }}
+      aria-valuemax={if @can_pick { some(decimal(format.largest_in_eighths)) } else { none }}
       aria-valuenow={
         if picked is some(:value(tiny)) { some(decimal(tiny.eighths())) } else { none }
       }
@@ -142,7 +137,9 @@ pub view NumberLine(
         @hover_x = if event.touch { none } else { some(event.x) }
         if @pointers.move(event) is some(motion) { follow(motion) }
       }
-      on.pointerup={if @pointers.lift(event) { pick_at(event.x) }}
+      on.pointerup={
+        if @pointers.lift(event) and @scale.pick_at(event.x) is some(pick) { try_pick(pick) }
+      }
       on.pointercancel={@pointers.cancel(event)}
       on.pointerleave={@hover_x = none}
       on.wheel={
@@ -166,7 +163,7 @@ pub view NumberLine(
           />
         }
         if yours is some(number) { <Yours scale={@scale} axis={@axis} number={number}/> }
-        if @hovered is some(pick) and @hovered != picked {
+        if @hovered is some(pick) and pickable.allows(pick) and @hovered != picked {
           <Pin scale={@scale} axis={@axis} number={pick.number()} is_picked={false}/>
         }
         if picked is some(pick) {
@@ -198,11 +195,6 @@ view Legend(has_routes: Bool, has_total: Bool) {
     if has_total { <li><i class="total"></i>"true total"</li> }
     <li class="hint">"Drag to pan. Pinch or Ctrl-scroll to zoom."</li>
   </ul>
-}
-
-fn pickable_at(scale: Scale, x: F64, can_pick_infinity: Bool) -> Pick? {
-  pick = try scale.pick_at(x)
-  if can_pick_infinity or pick != :infinity { pick } else { none }
 }
 
 // Where a turn of the wheel takes the line, or none if it's left to scroll the page.

@@ -20,3 +20,15 @@ pub fn Pick.answer(self) -> Answer {
 
   if self is :value(tiny) { :number(tiny.eighths()) } else { :infinity }
 }
+
+// What a line lets someone pick. ∞ can be an answer, but has no bits to show on the format's
+// screen.
+pub type Pickable = nothing | values | values_and_infinity
+
+pub fn Pickable.allows(self, pick: Pick) -> Bool {
+  match self {
+    :nothing => false
+    :values => pick != :infinity
+    :values_and_infinity => true
+  }
+}

@@ -25,7 +25,7 @@ pub view WorkbenchScreen() {
     <NumberLine
       home={Viewport.around(bench.sum.landmarks())}
       picked={none}
-      can_pick={false}
+      pickable={:nothing}
       routes={routes.for_comparison(bench.sum, bench.belief)}
     />
     if @right is some(working) { <div class="steps"><CloseUps working={working}/></div> }
