@@ -2,9 +2,9 @@
 import icons { Icon }
 import widgets/dialog
 import ./asking { Asking }
+import ./progress_wording { closing_message, follow_up }
 import ./scoreboard { EdgeBoard, Scoreboard }
 import ./session
-import ./wording
 
 pub view DrillScreen() {
   live example = session.current.example()
@@ -33,12 +33,12 @@ pub view DrillScreen() {
       } else if session.standings.all(it => it.is_cleared()) {
         <p class="note finished" role="status">
           <Icon name={icons.party_popper}/>
-          {wording.summary(session.current.attempts, session.edges)}
+          {closing_message(session.current.attempts, session.edges)}
         </p>
       } else if session.current.is_follow_up() {
         <p class="note follow-up">
           <Icon name={icons.search}/>
-          {wording.follow_up(@example.target)}
+          {follow_up(@example.target)}
         </p>
       }
       <Asking

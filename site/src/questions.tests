@@ -33,7 +33,7 @@ test "a sum with a product isn't plain" {
   expect not result_of(each("3 × 7", "(3 × 7) + 1", "(1 + 2) × 7")).is_plain()
 }
 
-test "an order question has no answer if either order leaves the line" {
+test "an order question has no answer if either order is refused" {
   expect order_of("(1 + 4) − 2").answer_by(:right) is none
 }
 

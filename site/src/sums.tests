@@ -3,7 +3,7 @@ import ./helpers { sum }
 // The right result, and then those of ties up, chopping, rounding at the end and even spacing.
 fn results(text: Str) -> Text {
   Method.all()
-    .map(method => sum(text).work(method).map(it => it.result().text()) else "off")
+    .map(method => sum(text).work(method).map(it => it.result().text()) else "none")
     .join(" ")
 }
 
@@ -36,9 +36,9 @@ test "a product is worked exactly and then rounded, by each method" {
 }
 
 test "∞ × 0 has no result, but only for a method that got to ∞" {
-  expect results("(16 × 8) × 0") == "off off 0 0 off"
-  expect results("(11 × 11) × 0") == "0 0 0 0 off"
-  expect results("(1 − 2) × 0") == "off off off off off"
+  expect results("(16 × 8) × 0") == "none none 0 0 none"
+  expect results("(11 × 11) × 0") == "0 0 0 0 none"
+  expect results("(1 − 2) × 0") == "none none none none none"
 }
 
 // README.md's rules for the format and the beliefs, in F64s, which hold all of these numbers
@@ -105,8 +105,8 @@ test "every method works every sum as a model in real floats does" {
 }
 
 test "a sum that goes below zero has no result, even if it would come back" {
-  expect results("(1 − 2) + 4") == "off off off off off"
-  expect results("(16 + 1) − 18") == "off 0 off off off"
+  expect results("(1 − 2) + 4") == "none none none none none"
+  expect results("(16 + 1) − 18") == "none 0 none none none"
 }
 
 test "a sum is written with its grouping, and reordering moves each operator with its operand" {
@@ -121,7 +121,7 @@ test "a sum that's written out reads back as the same sum" (written: Sum) {
 test "a single step has no other order" { expect sum("9 − 8").reordered() == sum("9 − 8") }
 
 test "each hop starts from what the one before it kept" {
-  working = sum("(16 + 3) − 0.5").work(:right) else panic("it's on the line")
+  working = sum("(16 + 3) − 0.5").work(:right) else panic("it isn't refused")
   hops = working.hops().map(hop => "{hop.from.text()} {hop.exact.text()} {hop.kept.text()}")
   expect hops == ["16 19 20", "20 19.5 20"]
 }

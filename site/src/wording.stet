@@ -1,13 +1,12 @@
-// What the page says about an answer.
+// What the page says about an answer, and about how its sum is rounded. The workbench borrows the
+// words about a sum.
 import ./beliefs { Belief }
-import ./coach { Attempt }
 import ./format
 import ./numbers { Number }
 import ./numerals { decimal, decimal_of_parts }
 import ./paper
 import ./questions { Answer, Example }
 import ./rounding
-import ./second_round { Progress }
 import ./sums { Sum }
 
 pub fn headline(example: Example, given: Answer) -> Text {
@@ -141,65 +140,6 @@ pub fn tie_going_down(example: Example, given: Answer) -> Text? {
 
   upper = example.answer_by(:right).text()
   "Always breaking ties downward gives {given.text()} too. Here the even neighbor is the upper one, {upper}."
-}
-
-pub fn follow_up(belief: Belief) -> Text {
-  "One of your answers looked like {belief.title.lower_ascii()}. Here's a small example that tests for it."
-}
-
-// How things stand, once every belief has been ruled out.
-pub fn summary(attempts: [Attempt], edges: [Progress]) -> Text {
-  unlearned = coach.ever_followed(attempts).map(it => it.title.lower_ascii())
-  history = match unlearned {
-    [] => "You never fell for any of the four beliefs."
-    [only] => "Along the way, you stopped {only}."
-    else => {
-      last = unlearned.size - 1
-      "Along the way, you stopped {unlearned[..last].join(", ")} and {unlearned[last]}."
-    }
-  }
-
-  if edges.all(it => it.is_passed()) {
-    "All four are ruled out, and all three edges are passed. {history} Keep going for practice, if you like."
-  } else {
-    "All four are ruled out. {history} Next comes a second round, on overflow, underflow and cancellation."
-  }
-}
-
-// How a mistaken method's result compares with the right one.
-pub fn comparison(sum: Sum, mistaken: Number?, right: Number) -> Text {
-  result = mistaken else {
-    // The first step is the same for all methods, and × can't take a later one below zero.
-    return if sum.second?.operator == some(:times) { "∞ × 0 gives NaN" } else { "leaves the line" }
-  }
-
-  if result == right { return "gets away with it" }
-  :finite(own) = result else return "overflows"
-  if not result.is_value() { return "isn't even a value" }
-  :finite(stored) = right else return "misses the overflow"
-  if own > stored {
-    "{decimal_of_parts(own - stored)} too high"
-  } else {
-    "{decimal_of_parts(stored - own)} too low"
-  }
-}
-
-// For a sum that the right method can't finish.
-pub fn why_off_the_line(sum: Sum) -> Text {
-  opening = Sum { ..sum, second: none }
-  (from, step) = if opening.work(:right) is some(working) and sum.second is some(second) {
-    (working.result(), second)
-  } else {
-    (sum.start.number(), sum.first)
-  }
-
-  problem = if from == :infinity {
-    "gives NaN in a real float, and this format has no NaN"
-  } else {
-    "is below zero, and this format has no sign"
-  }
-
-  "{from.text()} {step.text()} {problem}. Try another number."
 }
 
 pub fn fused_multiply_add(sum: Sum) -> Text? {

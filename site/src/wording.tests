@@ -1,29 +1,10 @@
 import ./format { Tiny }
-import ./helpers { example, examples, falling_for, number, numbers_in }
+import ./helpers { example, examples, number, numbers_in }
 import ./sums { Operator, Step }
 
 test "the better order is named with its own result" {
   expect outcome(example(:order, "(1 + 1) + 16", :round_at_end))
     == "Order A is closer. It gives 18, and order B gives 16."
-}
-
-test "a mistaken result is measured from the right one" {
-  asked = helpers.sum("(1 + 2) − 3")
-  expect comparison(asked, number("1.5"), number("1.75")) == "0.25 too low"
-  expect comparison(asked, none, number("2")) == "leaves the line"
-  expect comparison(asked, number("∞"), number("120")) == "overflows"
-  expect comparison(asked, number("120"), number("∞")) == "misses the overflow"
-}
-
-test "the summary names just the beliefs that were fallen for" {
-  expect summary([], []).contains("You never fell for any of the four beliefs.")
-  falls = [
-    falling_for(example(:result, "16 − 1", :even_spacing)),
-    falling_for(example(:result, "9 + 8", :ties_up)),
-    falling_for(example(:result, "16 + 1.5", :chopping)),
-  ]
-  expect summary(falls, [])
-    .contains("you stopped breaking ties upward, chopping and assuming even spacing.")
 }
 
 test "the reason for rounding any point gives its numbers in full, and the way that it went" {

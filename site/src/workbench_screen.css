@@ -35,7 +35,7 @@ h2 { text-align: center; scroll-margin-top: 2rem }
   .result[aria-pressed="true"] :is(b, small) { color: inherit }
 }
 
-.off-the-line { padding: 2rem 1rem; border-radius: var(--radius); background: var(--band); text-align: center }
+.refusal { padding: 2rem 1rem; border-radius: var(--radius); background: var(--band); text-align: center }
 
 @media (max-width: 40rem) {
   .result.right { grid-column: 1 / -1 }

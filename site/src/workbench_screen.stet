@@ -9,6 +9,7 @@ import ./sum_editor { SumEditor }
 import ./sums { Working }
 import ./viewport { Viewport }
 import ./wording
+import ./workbench_wording { comparison, why_refused }
 
 pub view WorkbenchScreen() {
   live right = bench.sum.work(:right)
@@ -19,7 +20,7 @@ pub view WorkbenchScreen() {
     if @right is some(working) {
       <Results right={working}/>
     } else {
-      <p class="off-the-line" role="status">{wording.why_off_the_line(bench.sum)}</p>
+      <p class="refusal" role="status">{why_refused(bench.sum)}</p>
     }
     if wording.fused_multiply_add(bench.sum) is some(note) { <p class="faint fused">{note}</p> }
     <NumberLine
@@ -52,7 +53,7 @@ view Results(right: Working) {
       >
         <span>{belief.title}</span>
         <b>{result?.text() else "none"}</b>
-        <small>{wording.comparison(bench.sum, result, right.result())}</small>
+        <small>{comparison(bench.sum, result, right.result())}</small>
       </button>
     }
   </div>

@@ -33,7 +33,7 @@ test "choosing a belief draws its working, even where that's not a value" {
   expect tab.texts(css(".result small"))[4] == "isn't even a value"
 }
 
-test "a sum that leaves the line says which step did, and shows no result" {
+test "a sum that goes below zero is refused with the step that did, and shows no result" {
   tab = open_workbench()
   tab.type("Second operation", "−")
   tab.type("Third number", "18")
@@ -167,10 +167,10 @@ test "the largest and the smallest true totals are shown whole, on a phone too" 
 test "∞ × 0 and a step below zero are each refused for their own reason" {
   tab = open_workbench()
   enter_sum(tab, "(16 × 8) × 0")
-  expect tab.texts(css(".off-the-line, .result"))
+  expect tab.texts(css(".refusal, .result"))
     == ["∞ × 0 gives NaN in a real float, and this format has no NaN. Try another number."]
   enter_sum(tab, "(1 − 2) × 0")
-  expect tab.texts(css(".off-the-line, .result"))
+  expect tab.texts(css(".refusal, .result"))
     == ["1 − 2 is below zero, and this format has no sign. Try another number."]
   enter_sum(tab, "(11 × 11) × 0")
   expect results(tab) == "0 0 0 0 none" and tab.texts(css(".result small"))[4] == "∞ × 0 gives NaN"
@@ -220,7 +220,7 @@ test "a true total of 0 or less has an error too, but a refused sum has none" {
   expect stored_card(tab) == ["0", "true total −1", "100% too high"]
   for refused in ["1 − 2", "(16 × 8) × 0"] {
     enter_sum(tab, refused)
-    expect tab.count(css(".off-the-line")) == 1 and tab.count(css(".how-far")) == 0
+    expect tab.count(css(".refusal")) == 1 and tab.count(css(".how-far")) == 0
   }
 }
 
